@@ -1,0 +1,22 @@
+# Notes
+
+## Open questions
+SPEC.md is a short brief. These are the largest things that it leaves open, and what was chosen.
+
+- **Does a refused card cost the turn?** No. The player keeps the card and the turn.
+- **What use is "My own nose will grow"?** It's a paradox, so every puppet refuses it. A card that
+  no puppet can take may be burned in place of a move, and that's the only way to pass.
+- **Do the ends of the row meet?** No. A card that speaks of a missing neighbor can't go there.
+- **How long is a duel?** Two acts on one deal, with the sides swapped, so that luck cancels out.
+- **Who is the rival?** The computer, or a second person at the same keyboard. Hands are face up.
+
+## Rules that must always hold
+1. A puppet is called honest or lying when every consistent assignment agrees, and only then.
+2. A card that would leave no consistent assignment is refused, and a refusal changes nothing. No
+   card is called a contradiction unless it is one.
+3. The statements shown with a refusal really conflict, and each of them is needed.
+4. I score for my puppets that must be honest and the rival's that must be lying. Undecided puppets
+   score for nobody, and a point that I've won is never taken back.
+5. Every forced nose is explained, and each step of an explanation follows from the ones before.
+6. I'm never stuck without a move, and every duel ends.
+7. Neither player gets the better deal.
