@@ -1,0 +1,43 @@
+// Finds the statements to blame for a refusal.
+import ./cards { Statement }
+import ./puppets { assignment_count }
+import ./stage { can_all_stand }
+
+spec fn can_stand_without(statements: [Statement], left_out: Int) -> Bool {
+  any assignment in 0..assignment_count {
+    every at, statement in statements { at == left_out or statement.allows(assignment) }
+  }
+}
+
+// Whether the contradiction would go away without one of the statements.
+fn is_needed(statements: [Statement], left_out: Int) -> Bool {
+  claim result == can_stand_without(statements, left_out)
+
+  for assignment in 0..assignment_count {
+    if every at, statement in statements { at == left_out or statement.allows(assignment) } {
+      return true
+    }
+  }
+
+  false
+}
+
+// Narrows a contradiction down to the statements that cause it, in the order they were made.
+pub fn culprits(statements: [Statement]) -> List<Statement> {
+  proved require not can_all_stand(statements)
+
+  claim every culprit in result { statements.has(culprit) }
+  claim not can_all_stand(result)
+  claim every at in 0..result.size { can_stand_without(result, at) }
+
+  var suspects = copy statements, checked = 0
+  while checked < suspects.size {
+    invariant every suspect in suspects { statements.has(suspect) }
+    invariant not can_all_stand(suspects)
+    invariant every at in 0..checked { can_stand_without(suspects, at) }
+
+    if is_needed(suspects, checked) { checked += 1 } else { _ = suspects.remove(checked) }
+  }
+
+  suspects
+}
