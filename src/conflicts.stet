@@ -9,6 +9,10 @@ spec fn can_stand_without(statements: [Statement], left_out: Int) -> Bool {
   }
 }
 
+pub spec fn all_are_needed(statements: [Statement]) -> Bool {
+  every at in 0..statements.size { can_stand_without(statements, at) }
+}
+
 // Whether the contradiction would go away without one of the statements.
 fn is_needed(statements: [Statement], left_out: Int) -> Bool {
   claim result == can_stand_without(statements, left_out)
@@ -28,7 +32,7 @@ pub fn culprits(statements: [Statement]) -> List<Statement> {
 
   claim every culprit in result { statements.has(culprit) }
   claim not can_all_stand(result)
-  claim every at in 0..result.size { can_stand_without(result, at) }
+  claim all_are_needed(result)
 
   var suspects = copy statements, checked = 0
   while checked < suspects.size {

@@ -1,4 +1,5 @@
 // Ways for tests to set a stage.
+import ./act { Deal }
 import ./cards { Card, Statement }
 import ./puppets { Seat }
 import ./stage { Stage }
@@ -16,4 +17,9 @@ pub fn stage_with(statements: [Statement]) -> Stage {
   var stage = Stage.new()
   for statement in statements { expect stage.add(statement) }
   stage
+}
+
+pub const sample_deal = Deal {
+  red: [:right_lies, :own_nose_grows, :half_lie, :ends_match],
+  blue: [:both_honest, :left_honest, :matches_left, :most_lie],
 }

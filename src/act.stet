@@ -1,0 +1,161 @@
+// One act of a duel: two troupes take turns to use up their cards, and score for the forced noses.
+import random
+import ./cards { Card, Statement }
+import ./conflicts
+import ./puppets { Nose, Seat, seat_count }
+import ./stage { Stage, can_all_stand }
+
+pub table Troupe | title: Str {
+  red            | "Red"
+  blue           | "Blue"
+}
+
+pub fn Troupe.rival(self) -> Troupe {
+  if self == :red { :blue } else { :red }
+}
+
+pub fn owner_of(seat: Seat) -> Troupe {
+  if seat % 2 == 0 { :red } else { :blue }
+}
+
+// The troupe that gets the point when this puppet is forced to have this nose.
+pub fn scorer(seat: Seat, nose: Nose) -> Troupe {
+  if nose == :honest { owner_of(seat) } else { owner_of(seat).rival() }
+}
+
+pub const hand_size = 4
+
+pub data Deal { red: [Card; hand_size], blue: [Card; hand_size] }
+
+pub fn Deal.shuffled(seed: Int) -> Deal {
+  var rng = random.new(seed), deck = Card.all
+  rng.shuffle(edit deck)
+  Deal { red: [deck[0], deck[1], deck[2], deck[3]], blue: [deck[4], deck[5], deck[6], deck[7]] }
+}
+
+pub fn Deal.hand(self, troupe: Troupe) -> [Card; hand_size] {
+  if troupe == :red { @red } else { @blue }
+}
+
+pub type Move = give(Card, Seat) | burn(Card)
+
+pub fn Move.card(self) -> Card {
+  match self {
+    :give(card, _) | :burn(card) => card
+  }
+}
+
+pub type Refusal =
+  | act_is_over
+  | not_in_hand
+  | missing_neighbor
+  | contradiction(culprits: List<Statement>)
+  | still_playable  // Only a card that no puppet can take may be burned.
+
+pub type Act { pub readonly stage: Stage, red_hand: List<Card>, blue_hand: List<Card> }
+  // Red leads, and every turn uses one card.
+  claim @red_hand.size <= @blue_hand.size <= @red_hand.size + 1
+
+pub fn Act.new(deal: Deal) -> Act {
+  claim result.stage.statements.is_empty() and result.turn() == :red
+  claim result.hand(:red) == deal.red[..] and result.hand(:blue) == deal.blue[..]
+
+  Act { stage: Stage.new(), red_hand: copy deal.red[..], blue_hand: copy deal.blue[..] }
+}
+
+pub fn Act.turn(self) -> Troupe {
+  if @red_hand.size == @blue_hand.size { :red } else { :blue }
+}
+
+pub fn Act.hand(self, troupe: Troupe) -> [Card] {
+  if troupe == :red { @red_hand } else { @blue_hand }
+}
+
+pub fn Act.cards_left(self) -> Int { @red_hand.size + @blue_hand.size }
+
+pub fn Act.is_over(self) -> Bool {
+  @cards_left() == 0 or every seat in 0..seat_count { @stage.verdict(seat) is not none }
+}
+
+pub fn Act.can_give(self, card: Card, seat: Seat) -> Bool {
+  card.fits(seat) and @stage.accepts(Statement { speaker: seat, card })
+}
+
+pub fn Act.can_burn(self, card: Card) -> Bool {
+  every seat in 0..seat_count { not @can_give(card, seat) }
+}
+
+pub fn Act.is_legal(self, move: Move) -> Bool {
+  if @is_over() or not @hand(@turn()).has(move.card()) { return false }
+  match move {
+    :give(card, seat) => @can_give(card, seat)
+    :burn(card) => @can_burn(card)
+  }
+}
+
+// Whoever is to move can use any card in their hand, one way or the other, so nobody gets stuck.
+pub proof fn there_is_always_a_move(act: Act) {
+  require not act.is_over()
+
+  claim act.hand(act.turn()).size > 0
+  claim every card in act.hand(act.turn()) {
+    act.is_legal(:burn(card)) or any seat in 0..seat_count { act.is_legal(:give(card, seat)) }
+  }
+}
+
+// Takes a turn, or fails with a Refusal.
+pub fn Act.play(edit self, move: Move) {
+  claim succeeds == (old self).is_legal(move)
+  claim if fails { identical(self, old self) }
+  claim if succeeds { @cards_left() == (old self).cards_left() - 1 }
+  claim if succeeds { @turn() == (old self).turn().rival() }
+  claim if succeeds {
+    match move {
+      :give(card, speaker) => {
+        @stage.statements == old @stage.statements + [Statement { speaker, card }]
+      }
+      :burn(_) => @stage.statements == old @stage.statements
+    }
+  }
+
+  // What's shown as a conflict is one, and it comes from the stage and the refused card alone.
+  claim if fails Refusal.contradiction(culprits) {
+    not can_all_stand(culprits)
+      and conflicts.all_are_needed(culprits)
+      and every culprit in culprits {
+        @stage.statements.has(culprit) or move == :give(culprit.card, culprit.speaker)
+      }
+  }
+
+  // A point that's won is never taken back.
+  claim every troupe: Troupe { @points(troupe) >= (old self).points(troupe) }
+
+  if @is_over() { fail Refusal.act_is_over }
+  mover = @turn()
+  position = @hand(mover).find(move.card()) else fail Refusal.not_in_hand
+  match move {
+    :give(card, speaker) => {
+      if not card.fits(speaker) { fail Refusal.missing_neighbor }
+      statement = Statement { speaker, card }
+      if not @stage.add(statement) {
+        fail Refusal.contradiction(conflicts.culprits(@stage.statements + [statement]))
+      }
+    }
+    :burn(card) => if not @can_burn(card) { fail Refusal.still_playable }
+  }
+
+  _ = if mover == :red { @red_hand.remove(position) } else { @blue_hand.remove(position) }
+}
+
+pub fn Act.points(self, troupe: Troupe) -> Int {
+  claim result == range_list(0, seat_count).count(seat => {
+    @stage.forces(seat, if owner_of(seat) == troupe { :honest } else { :lying })
+  })
+
+  var points = 0
+  for seat in 0..seat_count {
+    if @stage.verdict(seat) is some(nose) and scorer(seat, nose) == troupe { points += 1 }
+  }
+
+  points
+}
