@@ -59,6 +59,7 @@ pub type Act { pub readonly stage: Stage, red_hand: List<Card>, blue_hand: List<
 pub fn Act.new(deal: Deal) -> Act {
   claim result.stage.statements.is_empty() and result.turn() == :red
   claim result.hand(:red) == deal.red[..] and result.hand(:blue) == deal.blue[..]
+  claim every troupe: Troupe { result.points(troupe) == 0 }
 
   Act { stage: Stage.new(), red_hand: copy deal.red[..], blue_hand: copy deal.blue[..] }
 }

@@ -18,6 +18,7 @@ pub type Stage { pub readonly statements: List<Statement> }
 
 pub fn Stage.new() -> Stage {
   claim result.statements.is_empty()
+  claim every seat: Seat, nose: Nose { not result.forces(seat, nose) }
 
   Stage { statements: [] }
 }
