@@ -1,0 +1,185 @@
+// The conversation with the players: each line that's typed gets some lines in reply.
+import ./act { Deal, Move, Refusal, Troupe }
+import ./commands { CardNumber, Command }
+import ./drawing
+import ./duel { Duel, Player }
+import ./puppets { name_of }
+
+const rules = """
+  Hand statement cards to the puppets, a card each turn. All that an honest
+  puppet says is true, and all that a liar says is false. A nose is decided
+  when every consistent assignment of honest and lying agrees about it.
+
+  You get a point for each of your puppets that must be honest, and for each
+  of your rival's that must be lying. Undecided puppets score for nobody.
+
+  Any puppet can take a card, or several, but a contradiction is refused.
+  Left and right are as you see them. An act ends when the noses are all
+  decided or the cards run out. Then you change sides and replay the deal.
+  """
+
+const command_list = """
+    2 Cy     give your card 2 to Cy ("2 c" will do)
+    burn 2   throw away card 2, if no puppet can take it
+    stage    show the stage again
+    help     show the rules and commands
+    quit     leave the theater
+  """
+
+pub type Session { seed: Int, duel: Duel, has_quit: Bool = false, output: List<Text> = [] }
+
+pub fn Session.new(seed: Int) -> Session {
+  var session = Session { seed, duel: Duel.new(Deal.shuffled(seed)) }
+  session.say("THE PUPPETS WHO LIE")
+  session.say_help()
+  session.begin_act()
+  session
+}
+
+pub fn Session.is_finished(self) -> Bool { @has_quit or @duel.is_over() }
+
+// The lines that have been said since this was last called.
+pub fn Session.take_output(edit self) -> List<Text> { replace(edit @output, []) }
+
+pub fn Session.respond(edit self, line: Str) {
+  require not @is_finished()
+
+  command = commands.parse(line) catch mistake {
+    @say(mistake.advice)
+    @prompt()
+    return
+  }
+
+  @obey(command)
+}
+
+pub fn Session.quit(edit self) {
+  @has_quit = true
+  @say("The curtain falls early. To play this deal again, use --seed {@seed}.")
+}
+
+fn Session.obey(edit self, command: Command) {
+  hand = @duel.deal.hand(@duel.act.turn())
+  match command {
+    :give(number, seat) => @attempt(:give(hand[number - 1], seat), number)
+    :burn(number) => @attempt(:burn(hand[number - 1]), number)
+    :next if @duel.is_at_interval() => {
+      @duel.begin_second_act()
+      @begin_act()
+    }
+    :next => @prompt()
+    :stage => @show_position()
+    :help => {
+      @say_help()
+      @prompt()
+    }
+    :quit => @quit()
+  }
+}
+
+fn Session.begin_act(edit self) {
+  @say("")
+  @say("=== Act {@duel.act_number()} of 2 ===")
+  @say("Red, who leads, is {@name_of_troupe(:red)}. Blue is {@name_of_troupe(:blue)}.")
+  @show_position()
+}
+
+fn Session.attempt(edit self, move: Move, number: CardNumber) {
+  @play(move) catch refusal {
+    @say_refusal(refusal, move, number)
+    @prompt()
+    return
+  }
+
+  @show_position()
+}
+
+fn Session.play(edit self, move: Move) {
+  mover = @duel.act.turn().title
+  @duel.play(move)
+  @say("")
+  @say(match move {
+    :give(card, seat) => "{mover} gives {name_of(seat)} \"{card.words}.\""
+    :burn(card) => "{mover} burns \"{card.words}.\""
+  })
+}
+
+fn Session.say_refusal(edit self, refusal: Refusal, move: Move, number: CardNumber) {
+  match refusal {
+    :act_is_over => @say("This act is over.")
+    :not_in_hand => @say("You've already used card {number}.")
+    :missing_neighbor => @say("That card speaks of a neighbor that this puppet doesn't have.")
+    :still_playable => @say("A puppet could still take card {number}, so you can't burn it.")
+    :contradiction(culprits) => {
+      @say("")
+      @say("Refused! No assignment of noses is consistent with:")
+      @say_lines(drawing.speeches(culprits))
+      if @duel.act.can_burn(move.card()) {
+        @say("No puppet can take this card, so you may pass with \"burn {number}\".")
+      }
+    }
+  }
+}
+
+fn Session.show_position(edit self) {
+  @say("")
+  @say_lines(drawing.row_of_puppets(@duel.act.stage))
+  if not @duel.act.stage.statements.is_empty() {
+    @say("")
+    @say_lines(drawing.speeches(@duel.act.stage.statements))
+  }
+
+  @say("")
+  @say(
+    "This act: Red {@duel.act.points(:red)}, Blue {@duel.act.points(:blue)}. "
+      + "In all: {@name(:one)} {@duel.total(:one)}, {@name(:two)} {@duel.total(:two)}."
+  )
+  if not @duel.act.is_over() {
+    @show_hand(@duel.act.turn().rival())
+    @show_hand(@duel.act.turn())
+  }
+
+  if @duel.is_over() { @say_result() } else { @prompt() }
+}
+
+fn Session.show_hand(edit self, troupe: Troupe) {
+  @say("{troupe.title}'s cards ({@name_of_troupe(troupe)}):")
+  @say_lines(drawing.hand(@duel.deal, @duel.act, troupe))
+}
+
+fn Session.prompt(edit self) {
+  mover = @duel.act.turn()
+  if @duel.is_at_interval() {
+    @say("That's the end of act 1. Press Enter to change sides.")
+  } else if @duel.act.hand(mover).all(card => @duel.act.can_burn(card)) {
+    @say("No puppet can take any of your cards, {mover.title}. Which will you burn?")
+  } else {
+    @say("Your move, {mover.title}?")
+  }
+}
+
+fn Session.say_result(edit self) {
+  @say(match @duel.leader() {
+    some(winner) => "The curtain falls, and the duel goes to {@name(winner)}!"
+    none => "The curtain falls on a draw."
+  })
+
+  @say("To play this deal again, use --seed {@seed}.")
+}
+
+fn Session.say_help(edit self) {
+  for paragraph in [rules, command_list] {
+    @say("")
+    for line in paragraph.lines() { @say(line) }
+  }
+}
+
+fn Session.name(self, player: Player) -> Str {
+  if player == :one { "Player One" } else { "Player Two" }
+}
+
+fn Session.name_of_troupe(self, troupe: Troupe) -> Text { @name(@duel.player_of(troupe)) }
+
+fn Session.say(edit self, line: Str) { @output.push(line) }
+
+fn Session.say_lines(edit self, take lines: List<Text>) { @output.append(lines) }

@@ -1,0 +1,78 @@
+// This seed deals Red:                    and Blue:
+//   1  My neighbors and I all lie           1  My own nose will grow
+//   2  My left neighbor is honest           2  My right neighbor lies
+//   3  At least four of us lie              3  Exactly one of my neighbors lies
+//   4  At least one of my neighbors lies    4  Everyone to my right lies
+const sample_seed = 3
+
+// These moves leave Red ahead by 3 to 2, with only Fay undecided and one card in each hand.
+const opening: List<Text> = ["1 b", "4 b", "2 d", "2 a", "4 b", "3 d"]
+
+fn Session.reply_to(edit self, line: Str) -> List<Text> {
+  _ = @take_output()
+  @respond(line)
+  @take_output()
+}
+
+fn session_after(lines: [Text]) -> Session {
+  var session = Session.new(sample_seed)
+  for line in lines { session.respond(line) }
+  session
+}
+
+test "a move that breaks a rule is answered, and the turn stays" {
+  var session = session_after(["1 c", "burn 1"])
+  expect session.reply_to("1 b") == ["You've already used card 1.", "Your move, Red?"]
+  expect session.reply_to("2 a")
+    == ["That card speaks of a neighbor that this puppet doesn't have.", "Your move, Red?"]
+  expect session.reply_to("burn 2")
+    == ["A puppet could still take card 2, so you can't burn it.", "Your move, Red?"]
+  expect session.reply_to("9 a") == ["The cards are numbered 1 to 4.", "Your move, Red?"]
+  expect session.reply_to("") == ["Your move, Red?"]
+}
+
+test "a refusal shows the statements that conflict, and no others" {
+  var session = session_after(["3 f", "2 a"])
+  expect session.reply_to("2 b") == [
+    "",
+    "Refused! No assignment of noses is consistent with:",
+    `  Ada: "My right neighbor lies."`,
+    `  Bo:  "My left neighbor is honest."`,
+    "Your move, Red?",
+  ]
+}
+
+test "the paradox is refused, and its holder is told how to pass" {
+  var session = session_after(["3 f"])
+  expect session.reply_to("1 d") == [
+    "",
+    "Refused! No assignment of noses is consistent with:",
+    `  Dot: "My own nose will grow."`,
+    `No puppet can take this card, so you may pass with "burn 1".`,
+    "Your move, Blue?",
+  ]
+}
+
+test "the interval waits for Enter, and then the players change sides" {
+  var session = session_after(opening + ["3 f"])
+  expect session.reply_to("3 a")
+    == ["This act is over.", "That's the end of act 1. Press Enter to change sides."]
+  expect session.reply_to("").has("Red, who leads, is Player Two. Blue is Player One.")
+}
+
+test "a duel can end on a burned card, with a puppet undecided" {
+  var session = session_after(opening + ["3 f", ""] + opening)
+  expect session.reply_to("3 b").last()
+    == "No puppet can take any of your cards, Blue. Which will you burn?"
+  expect session.reply_to("burn 1").last_items(3) == [
+    "This act: Red 3, Blue 2. In all: Player One 6, Player Two 5.",
+    "The curtain falls, and the duel goes to Player One!",
+    "To play this deal again, use --seed 3.",
+  ]
+  expect session.is_finished()
+}
+
+test "the same play on both sides is a draw" {
+  var session = session_after(opening + ["3 f", ""] + opening)
+  expect session.reply_to("3 f").has("The curtain falls on a draw.")
+}
