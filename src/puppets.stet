@@ -36,3 +36,8 @@ pub proof fn no_row_is_missed(noses: [Nose; seat_count]) {
 }
 
 expect nose_of(0b000010, 1) == :lying and nose_of(0b000010, 0) == :honest
+
+// That one puppet has a certain nose.
+pub data Fact { seat: Seat, nose: Nose }
+
+pub fn Fact.opposite(self) -> Fact { Fact { seat: @seat, nose: @nose.opposite() } }

@@ -1,0 +1,75 @@
+import ./cards { Card }
+import ./conflicts
+import ./helpers { ada, bo, cy, says, stage_with }
+import ./puppets { Seat, assignment_count, nose_of }
+
+fn honest(seat: Seat) -> Fact { Fact { seat, nose: :honest } }
+
+fn lying(seat: Seat) -> Fact { Fact { seat, nose: :lying } }
+
+// Checks an argument by brute force, and adds what it finds to `known`. Returns whether it ends in
+// a clash.
+fn check(steps: [Step], statements: [Statement], edit known: List<Fact>) -> Bool {
+  for at, step in steps {
+    match step {
+      :infer(statement, given, found) => {
+        expect statements.has(statement) and given.all(fact => known.has(fact))
+        expect not found.is_empty()
+        for fact in found {
+          expect not can_say(statement, given + [fact.opposite()])
+          expect not known.any(other => other.seat == fact.seat)
+          known.push(fact)
+        }
+      }
+      :clash(statement, given) => {
+        expect statements.has(statement) and given.all(fact => known.has(fact))
+        expect not can_say(statement, given) and at == steps.size - 1
+        return true
+      }
+      :refute(supposed, inner) => {
+        expect not known.any(other => other.seat == supposed.seat)
+        var supposing = known + [supposed]
+        expect check(inner, statements, edit supposing)
+        known.push(supposed.opposite())
+      }
+    }
+  }
+
+  false
+}
+
+fn can_say(statement: Statement, facts: [Fact]) -> Bool {
+  any assignment in 0..assignment_count {
+    statement.allows(assignment) and facts.all(fact => nose_of(assignment, fact.seat) == fact.nose)
+  }
+}
+
+test "every forced nose and every refusal has a sound argument" (offers: List<(Seat, Card)>) {
+  var stage = Stage.new(), known = List<Fact>()
+  for (speaker, card) in offers {
+    if not card.fits(speaker) { continue }
+    statement = says(speaker, card)
+    if stage.add(statement) {
+      expect not check(explain_forced(stage, known), stage.statements, edit known)
+      for seat in 0..seat_count {
+        expect known.first_where(fact => fact.seat == seat)?.nose == stage.verdict(seat)
+      }
+    } else {
+      culprits = conflicts.culprits(stage.statements + [statement])
+      var nothing = List<Fact>()
+      expect check(explain_conflict(culprits), culprits, edit nothing)
+    }
+  }
+}
+
+test "a nose that's already explained is built on, and not explained again" {
+  stage = stage_with([says(bo, :trio_lies), says(ada, :right_lies)])
+  expect explain_forced(stage, [lying(bo)])
+    == [:infer(says(ada, :right_lies), [lying(bo)], [honest(ada)])]
+}
+
+test "a step leaves out the noses that it doesn't need" {
+  stage = stage_with([says(bo, :matches_left), says(cy, :trio_lies), says(cy, :left_lies)])
+  expect explain_forced(stage, [honest(ada), lying(cy)])
+    == [:infer(says(cy, :left_lies), [lying(cy)], [honest(bo)])]
+}
