@@ -24,7 +24,7 @@ pub table Card    | needs: Needs | words: Str {
   most_honest     | :nobody      | "At least four of us are honest"
   most_lie        | :nobody      | "At least four of us lie"
   half_lie        | :nobody      | "Exactly three of us lie"
-  odd_number_lie  | :nobody      | "An odd number of us lie"
+  some_right_lie  | :right       | "Someone to my right lies"
 }
 
 pub fn Card.fits(self, speaker: Seat) -> Bool {
@@ -61,7 +61,7 @@ pub fn Statement.is_true(self, assignment: Assignment) -> Bool {
     :most_honest => seat_count - liars_on_stage(assignment) >= 4
     :most_lie => liars_on_stage(assignment) >= 4
     :half_lie => liars_on_stage(assignment) == 3
-    :odd_number_lie => liars_on_stage(assignment) % 2 == 1
+    :some_right_lie => liars_in(assignment, seat + 1, seat_count - 1) > 0
   }
 }
 

@@ -35,7 +35,7 @@ fn read_aloud(words: Str, row: Str, seat: Seat) -> Bool? {
     "At least four of us are honest" => row.count("H") >= 4
     "At least four of us lie" => row.count("L") >= 4
     "Exactly three of us lie" => row.count("L") == 3
-    "An odd number of us lie" => [1, 3, 5].has(row.count("L"))
+    "Someone to my right lies" => right.map(_ => row[seat + 1..].has('L'))
     else => panic("the model can't read this card")
   }
 }
