@@ -1,8 +1,10 @@
 // The conversation with the players: each line that's typed gets some lines in reply.
 import ./act { Deal, Move, Refusal, Troupe }
 import ./commands { CardNumber, Command }
+import ./deduction { Step }
 import ./drawing
 import ./duel { Duel, Player }
+import ./narration
 import ./puppets { name_of }
 
 const rules = """
@@ -26,7 +28,13 @@ const command_list = """
     quit     leave the theater
   """
 
-pub type Session { seed: Int, duel: Duel, has_quit: Bool = false, output: List<Text> = [] }
+pub type Session {
+  seed: Int,
+  duel: Duel,
+  argument: List<Step> = [],  // It explains every nose that this act has forced so far.
+  has_quit: Bool = false,
+  output: List<Text> = [],
+}
 
 pub fn Session.new(seed: Int) -> Session {
   var session = Session { seed, duel: Duel.new(Deal.shuffled(seed)) }
@@ -65,6 +73,7 @@ fn Session.obey(edit self, command: Command) {
     :burn(number) => @attempt(:burn(hand[number - 1]), number)
     :next if @duel.is_at_interval() => {
       @duel.begin_second_act()
+      @argument.clear()
       @begin_act()
     }
     :next => @prompt()
@@ -102,6 +111,20 @@ fn Session.play(edit self, move: Move) {
     :give(card, seat) => "{mover} gives {name_of(seat)} \"{card.words}.\""
     :burn(card) => "{mover} burns \"{card.words}.\""
   })
+
+  @explain_new_noses()
+}
+
+fn Session.explain_new_noses(edit self) {
+  steps = deduction.explain_forced(@duel.act.stage, @argument.flat_map(step => step.found()))
+  if steps.is_empty() {
+    @say("No new nose is forced.")
+    return
+  }
+
+  @say("Now we know that {narration.clause(steps.flat_map(step => step.found()))}:")
+  @say_lines(narration.narrate(steps))
+  @argument.append(steps)
 }
 
 fn Session.say_refusal(edit self, refusal: Refusal, move: Move, number: CardNumber) {
@@ -114,6 +137,8 @@ fn Session.say_refusal(edit self, refusal: Refusal, move: Move, number: CardNumb
       @say("")
       @say("Refused! No assignment of noses is consistent with:")
       @say_lines(drawing.speeches(culprits))
+      @say("Here's why:")
+      @say_lines(narration.narrate(deduction.explain_conflict(culprits)))
       if @duel.act.can_burn(move.card()) {
         @say("No puppet can take this card, so you may pass with \"burn {number}\".")
       }

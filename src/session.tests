@@ -1,3 +1,6 @@
+import random
+import ./puppets { seat_count }
+
 // This seed deals Red:                    and Blue:
 //   1  My neighbors and I all lie           1  My own nose will grow
 //   2  My left neighbor is honest           2  My right neighbor lies
@@ -38,6 +41,16 @@ test "a refusal shows the statements that conflict, and no others" {
     "Refused! No assignment of noses is consistent with:",
     `  Ada: "My right neighbor lies."`,
     `  Bo:  "My left neighbor is honest."`,
+    "Here's why:",
+    `  - Suppose Ada is honest.`,
+    `      - Ada is honest, so Bo's "My left neighbor is honest" is true. So Bo is`,
+    `        honest.`,
+    `      - Ada is honest, so "My right neighbor lies" has to be true. But Bo is`,
+    `        honest, so it's false.`,
+    `  - That's impossible, so Ada lies.`,
+    `  - Ada lies, so Bo's "My left neighbor is honest" is false. So Bo lies.`,
+    `  - Ada lies, so "My right neighbor lies" has to be false. But Bo lies, so it's`,
+    `    true.`,
     "Your move, Red?",
   ]
 }
@@ -48,6 +61,9 @@ test "the paradox is refused, and its holder is told how to pass" {
     "",
     "Refused! No assignment of noses is consistent with:",
     `  Dot: "My own nose will grow."`,
+    "Here's why:",
+    `  - Dot's "My own nose will grow" is false if Dot is honest, and true if Dot`,
+    `    lies. Neither nose fits.`,
     `No puppet can take this card, so you may pass with "burn 1".`,
     "Your move, Blue?",
   ]
@@ -75,4 +91,40 @@ test "a duel can end on a burned card, with a puppet undecided" {
 test "the same play on both sides is a draw" {
   var session = session_after(opening + ["3 f", ""] + opening)
   expect session.reply_to("3 f").has("The curtain falls on a draw.")
+}
+
+test "a move is followed by the reasons for the noses that it forced" {
+  var session = session_after(["1 b"])
+  expect session.reply_to("2 a").first_items(4) == [
+    "",
+    `Blue gives Ada "My right neighbor lies."`,
+    "Now we know that Ada is honest:",
+    `  - Bo lies, so Ada's "My right neighbor lies" is true. So Ada is honest.`,
+  ]
+  expect session.reply_to("2 f")[2] == "No new nose is forced."
+}
+
+// Tries the moves in a shuffled order until the duel is over.
+test "in any duel, the noses that were explained are the ones that are forced" (seed: Int) {
+  var rng = random.new(seed), session = Session.new(seed), lines: List<Text> = ["next"]
+  for number in 1..=4 {
+    lines.push("burn {number}")
+    for seat in 0..seat_count { lines.push("{number} {name_of(seat)}") }
+  }
+
+  // Each pass has a move that's allowed: sixteen turns at most, and the interval.
+  for _ in 0..17 {
+    rng.shuffle(edit lines)
+    for line in lines {
+      if session.is_finished() { return }
+      expect session.reply_to(line).all(row => row.size < 80)
+      explained = session.argument.flat_map(step => step.found())
+      for seat in 0..seat_count {
+        expect explained.first_where(fact => fact.seat == seat)?.nose
+          == session.duel.act.stage.verdict(seat)
+      }
+    }
+  }
+
+  expect session.is_finished()
 }
