@@ -5,12 +5,21 @@ import ./puppets { Seat, name_of, seat_count }
 // A card keeps the number that it was dealt with, however many others have been played.
 pub type CardNumber = Int where 1 <= it <= hand_size
 
-pub type Command = give(CardNumber, Seat) | burn(CardNumber) | next | stage | help | quit
+pub type Command =
+  | give(CardNumber, Seat)
+  | burn(CardNumber)
+  | why(Seat)
+  | ways
+  | next
+  | stage
+  | help
+  | quit
 
 pub table Mistake | advice: Str {
   unknown_command | "I didn't follow that. Type a card and a puppet, as in \"2 Cy\", or \"help\"."
   no_such_card    | "The cards are numbered 1 to 4."
   no_such_puppet  | "The puppets are Ada, Bo, Cy, Dot, Eli and Fay, or A to F for short."
+  why_whom        | "Name a puppet, as in \"why Cy\"."
 }
 
 // Fails with a Mistake.
@@ -18,6 +27,9 @@ pub fn parse(line: Str) -> Command {
   lowered = line.lower_ascii()
   match lowered.words().list() {
     [] | ["next"] => :next
+    ["why", puppet] => :why(parse_puppet(puppet))
+    ["why"] => fail Mistake.why_whom
+    ["ways"] => :ways
     ["stage"] => :stage
     ["help"] | ["?"] => :help
     ["quit"] => :quit

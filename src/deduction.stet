@@ -19,6 +19,26 @@ pub fn Step.found(self) -> List<Fact> {
   }
 }
 
+fn Step.relies_on(self) -> List<Fact> {
+  match self {
+    :infer(_, given, _) | :clash(_, given) => given
+    :refute(_, steps) => steps.flat_map(step => step.relies_on())
+  }
+}
+
+// The part of an argument that leads to one fact.
+pub fn steps_behind(argument: [Step], fact: Fact) -> List<Step> {
+  var wanted: List<Fact> = [fact], steps = List<Step>()
+  for step in reverse argument {
+    if step.found().any(found => wanted.has(found)) {
+      wanted.append(step.relies_on())
+      steps.push(step)
+    }
+  }
+
+  steps.reversed()
+}
+
 // Argues from the noses that are already explained to all the others that the stage forces.
 pub fn explain_forced(stage: Stage, explained: [Fact]) -> List<Step> {
   var search = Search.new(stage.statements), known = worlds.given(explained), steps = List<Step>()

@@ -45,12 +45,14 @@ fn can_say(statement: Statement, facts: [Fact]) -> Bool {
 }
 
 test "every forced nose and every refusal has a sound argument" (offers: List<(Seat, Card)>) {
-  var stage = Stage.new(), known = List<Fact>()
+  var stage = Stage.new(), known = List<Fact>(), argument = List<Step>()
   for (speaker, card) in offers {
     if not card.fits(speaker) { continue }
     statement = says(speaker, card)
     if stage.add(statement) {
-      expect not check(explain_forced(stage, known), stage.statements, edit known)
+      steps = explain_forced(stage, known)
+      expect not check(steps, stage.statements, edit known)
+      argument.append(steps)
       for seat in 0..seat_count {
         expect known.first_where(fact => fact.seat == seat)?.nose == stage.verdict(seat)
       }
@@ -59,6 +61,13 @@ test "every forced nose and every refusal has a sound argument" (offers: List<(S
       var nothing = List<Fact>()
       expect check(explain_conflict(culprits), culprits, edit nothing)
     }
+  }
+
+  // The steps behind one nose stand by themselves.
+  for fact in known {
+    var found = List<Fact>()
+    expect not check(steps_behind(argument, fact), stage.statements, edit found)
+    expect found.has(fact)
   }
 }
 

@@ -1,11 +1,12 @@
 // Draws the stage and the hands as lines of text.
 import ./act { Act, Deal, Troupe, owner_of, scorer }
 import ./cards { Statement }
-import ./puppets { Nose, Seat, name_of, seat_count }
+import ./puppets { Assignment, Nose, Seat, lies, name_of, seat_count }
 import ./stage { Stage }
 
 const puppet_width = 13
 const puppet_height = 8
+const assignments_per_row = 8
 
 table face(verdict: Nose?) -> (Str, Str, Str) {
   none          => ("o o", "?  )", "undecided")
@@ -40,6 +41,15 @@ pub fn speeches(statements: [Statement]) -> List<Text> {
   statements.map(statement => {
     "  {"{name_of(statement.speaker)}:".pad_end(4)} \"{statement.card.words}.\""
   })
+}
+
+// Each is spelled from left to right, with H for honest and L for lying.
+pub fn assignments(all: [Assignment]) -> List<Text> {
+  spelled = all.map(assignment => {
+    List.filled_by(seat_count, seat => if lies(assignment, seat) { "L" } else { "H" }).join("")
+  })
+
+  spelled.sorted().chunks(assignments_per_row).map(row => "  {row.join("   ")}")
 }
 
 // The cards that a troupe has left, under the numbers that they were dealt with.

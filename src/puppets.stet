@@ -41,3 +41,7 @@ expect nose_of(0b000010, 1) == :lying and nose_of(0b000010, 0) == :honest
 pub data Fact { seat: Seat, nose: Nose }
 
 pub fn Fact.opposite(self) -> Fact { Fact { seat: @seat, nose: @nose.opposite() } }
+
+pub fn facts_of(assignment: Assignment) -> List<Fact> {
+  List.filled_by(seat_count, seat => Fact { seat, nose: nose_of(assignment, seat) })
+}

@@ -5,7 +5,7 @@ import ./deduction { Step }
 import ./drawing
 import ./duel { Duel, Player }
 import ./narration
-import ./puppets { name_of }
+import ./puppets { Fact, Nose, Seat, name_of }
 
 const rules = """
   Hand statement cards to the puppets, a card each turn. All that an honest
@@ -23,6 +23,8 @@ const rules = """
 const command_list = """
     2 Cy     give your card 2 to Cy ("2 c" will do)
     burn 2   throw away card 2, if no puppet can take it
+    why Cy   explain Cy's nose, or why it's undecided
+    ways     list the consistent assignments
     stage    show the stage again
     help     show the rules and commands
     quit     leave the theater
@@ -71,6 +73,14 @@ fn Session.obey(edit self, command: Command) {
   match command {
     :give(number, seat) => @attempt(:give(hand[number - 1], seat), number)
     :burn(number) => @attempt(:burn(hand[number - 1]), number)
+    :why(seat) => {
+      @say_why(seat)
+      @prompt()
+    }
+    :ways => {
+      @say_ways()
+      @prompt()
+    }
     :next if @duel.is_at_interval() => {
       @duel.begin_second_act()
       @argument.clear()
@@ -125,6 +135,28 @@ fn Session.explain_new_noses(edit self) {
   @say("Now we know that {narration.clause(steps.flat_map(step => step.found()))}:")
   @say_lines(narration.narrate(steps))
   @argument.append(steps)
+}
+
+fn Session.say_why(edit self, seat: Seat) {
+  if @duel.act.stage.verdict(seat) is some(nose) {
+    fact = Fact { seat, nose }
+    @say("Here's why {narration.clause([fact])}:")
+    @say_lines(narration.narrate(deduction.steps_behind(@argument, fact)))
+    return
+  }
+
+  @say("{name_of(seat)} is undecided, since both of these are consistent:")
+  for nose in Nose.all {
+    example = @duel.act.stage.example(seat, nose) else panic("an undecided nose can go either way")
+    @say("  - {narration.clause(puppets.facts_of(example))}.")
+  }
+}
+
+fn Session.say_ways(edit self) {
+  ways = @duel.act.stage.consistent_assignments()
+  count = ways.size.with_noun("consistent assignment", "consistent assignments")
+  @say("{count}, from Ada to Fay (H is honest, L is lying):")
+  @say_lines(drawing.assignments(ways))
 }
 
 fn Session.say_refusal(edit self, refusal: Refusal, move: Move, number: CardNumber) {

@@ -104,9 +104,38 @@ test "a move is followed by the reasons for the noses that it forced" {
   expect session.reply_to("2 f")[2] == "No new nose is forced."
 }
 
+test "why goes back through earlier turns, and leaves out other noses" {
+  var session = session_after(opening)
+  expect session.reply_to("why ada") == [
+    "Here's why Ada is honest:",
+    `  - Suppose Bo is honest.`,
+    `      - Bo is honest, so "My neighbors and I all lie" has to be true. But Bo's`,
+    `        own nose makes it false.`,
+    `  - That's impossible, so Bo lies.`,
+    `  - Bo lies, so Ada's "My right neighbor lies" is true. So Ada is honest.`,
+    "Your move, Red?",
+  ]
+}
+
+test "an undecided puppet is shown both ways" {
+  var session = session_after(opening)
+  expect session.reply_to("why fay") == [
+    "Fay is undecided, since both of these are consistent:",
+    "  - Ada, Cy, Dot and Fay are honest, while Bo and Eli lie.",
+    "  - Ada, Cy and Dot are honest, while Bo, Eli and Fay lie.",
+    "Your move, Red?",
+  ]
+  expect session.reply_to("ways") == [
+    "2 consistent assignments, from Ada to Fay (H is honest, L is lying):",
+    "  HLHHLH   HLHHLL",
+    "Your move, Red?",
+  ]
+}
+
 // Tries the moves in a shuffled order until the duel is over.
 test "in any duel, the noses that were explained are the ones that are forced" (seed: Int) {
-  var rng = random.new(seed), session = Session.new(seed), lines: List<Text> = ["next"]
+  var rng = random.new(seed), session = Session.new(seed), lines: List<Text> = ["next", "ways"]
+  for seat in 0..seat_count { lines.push("why {name_of(seat)}") }
   for number in 1..=4 {
     lines.push("burn {number}")
     for seat in 0..seat_count { lines.push("{number} {name_of(seat)}") }

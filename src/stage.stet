@@ -23,6 +23,19 @@ pub fn Stage.new() -> Stage {
   Stage { statements: [] }
 }
 
+pub fn Stage.consistent_assignments(self) -> List<Assignment> {
+  claim every assignment: Assignment {
+    result.has(assignment) == is_consistent(@statements, assignment)
+  }
+
+  var found = List<Assignment>()
+  for assignment in 0..assignment_count {
+    if is_consistent(@statements, assignment) { found.push(assignment) }
+  }
+
+  found
+}
+
 // Every consistent assignment gives the puppet this nose.
 pub spec fn Stage.forces(self, seat: Seat, nose: Nose) -> Bool {
   every assignment in 0..assignment_count {
