@@ -23,6 +23,8 @@ pub fn given(facts: [Fact]) -> Worlds {
   worlds
 }
 
+pub fn Worlds.size(self) -> Int { @bits.count_ones() }
+
 pub fn Worlds.is_empty(self) -> Bool { @bits == 0 }
 
 pub fn Worlds.intersection(self, other: Worlds) -> Worlds { Worlds { bits: @bits & other.bits } }

@@ -1,0 +1,53 @@
+import ./act { Deal }
+import ./duel { Duel, Player }
+
+// The mover's lead after a move, found by playing out every line under the referee.
+fn plain_lead(act: Act, move: Move, turns: Int) -> Int {
+  var after = copy act
+  after.play(move)
+  if turns == 1 or after.is_over() {
+    return after.points(act.turn()) - after.points(act.turn().rival())
+  }
+
+  -(legal_moves(after).map(reply => plain_lead(after, reply, turns - 1)).max() else panic("stuck"))
+}
+
+test "its move is as good as a plain search's" {
+  var rng = random.new(1)
+  for seed in 0..25 {
+    var act = Act.new(Deal.shuffled(seed))
+    while not act.is_over() {
+      for level in Level.all {
+        // The plain search is too slow to look far ahead early in an act.
+        if level.turns_ahead > 2 and act.cards_left() > 5 { continue }
+        leads = legal_moves(act).map(move => plain_lead(act, move, level.turns_ahead))
+        expect plain_lead(act, choose(act, level, seed), level.turns_ahead) == leads.max()
+      }
+
+      act.play(rng.choice(legal_moves(act)) else panic("stuck"))
+    }
+  }
+}
+
+fn winner(seed: Int, one: Level, two: Level) -> Player? {
+  var duel = Duel.new(Deal.shuffled(seed))
+  while not duel.is_over() {
+    if duel.is_at_interval() { duel.begin_second_act() }
+    level = if duel.player_of(duel.act.turn()) == :one { one } else { two }
+    duel.play(choose(duel.act, level, seed))
+  }
+
+  duel.leader()
+}
+
+test "each level wins more duels than the one below" {
+  step = each(1..Level.all.size)
+  winners = List.filled_by(30, seed => winner(seed, Level.all[step], Level.all[step - 1]))
+  expect winners.count(player => player == :one) > 2 * winners.count(player => player == :two)
+}
+
+test "perfect play never loses, and draws with itself" {
+  seed = each(0..10)
+  expect winner(seed, :hard, :perfect) != :one
+  expect winner(seed, :perfect, :perfect) is none
+}
