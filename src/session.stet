@@ -6,6 +6,7 @@ import ./drawing
 import ./duel { Duel, Player }
 import ./narration
 import ./puppets { Fact, Nose, Seat, name_of }
+import ./rival { Level }
 
 const rules = """
   Hand statement cards to the puppets, a card each turn. All that an honest
@@ -32,14 +33,15 @@ const command_list = """
 
 pub type Session {
   seed: Int,
+  computer: Level?,  // It's player two, unless two people are playing.
   duel: Duel,
   argument: List<Step> = [],  // It explains every nose that this act has forced so far.
   has_quit: Bool = false,
   output: List<Text> = [],
 }
 
-pub fn Session.new(seed: Int) -> Session {
-  var session = Session { seed, duel: Duel.new(Deal.shuffled(seed)) }
+pub fn Session.new(seed: Int, computer: Level?) -> Session {
+  var session = Session { seed, computer, duel: Duel.new(Deal.shuffled(seed)) }
   session.say("THE PUPPETS WHO LIE")
   session.say_help()
   session.begin_act()
@@ -99,7 +101,8 @@ fn Session.obey(edit self, command: Command) {
 fn Session.begin_act(edit self) {
   @say("")
   @say("=== Act {@duel.act_number()} of 2 ===")
-  @say("Red, who leads, is {@name_of_troupe(:red)}. Blue is {@name_of_troupe(:blue)}.")
+  @say("Red ({@name_of_troupe(:red)}) leads against Blue ({@name_of_troupe(:blue)}).")
+  @let_computer_move()
   @show_position()
 }
 
@@ -110,7 +113,14 @@ fn Session.attempt(edit self, move: Move, number: CardNumber) {
     return
   }
 
+  @let_computer_move()
   @show_position()
+}
+
+fn Session.let_computer_move(edit self) {
+  level = @computer else return
+  if @duel.act.is_over() or @duel.player_of(@duel.act.turn()) == :one { return }
+  @play(rival.choose(@duel.act, level, @seed)) catch _ { panic("the computer's move was refused") }
 }
 
 fn Session.play(edit self, move: Move) {
@@ -232,7 +242,11 @@ fn Session.say_help(edit self) {
 }
 
 fn Session.name(self, player: Player) -> Str {
-  if player == :one { "Player One" } else { "Player Two" }
+  if @computer is none {
+    if player == :one { "Player One" } else { "Player Two" }
+  } else {
+    if player == :one { "you" } else { "the computer" }
+  }
 }
 
 fn Session.name_of_troupe(self, troupe: Troupe) -> Text { @name(@duel.player_of(troupe)) }

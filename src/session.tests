@@ -18,7 +18,7 @@ fn Session.reply_to(edit self, line: Str) -> List<Text> {
 }
 
 fn session_after(lines: [Text]) -> Session {
-  var session = Session.new(sample_seed)
+  var session = Session.new(sample_seed, none)
   for line in lines { session.respond(line) }
   session
 }
@@ -73,7 +73,7 @@ test "the interval waits for Enter, and then the players change sides" {
   var session = session_after(opening + ["3 f"])
   expect session.reply_to("3 a")
     == ["This act is over.", "That's the end of act 1. Press Enter to change sides."]
-  expect session.reply_to("").has("Red, who leads, is Player Two. Blue is Player One.")
+  expect session.reply_to("").has("Red (Player Two) leads against Blue (Player One).")
 }
 
 test "a duel can end on a burned card, with a puppet undecided" {
@@ -133,8 +133,12 @@ test "an undecided puppet is shown both ways" {
 }
 
 // Tries the moves in a shuffled order until the duel is over.
-test "in any duel, the noses that were explained are the ones that are forced" (seed: Int) {
-  var rng = random.new(seed), session = Session.new(seed), lines: List<Text> = ["next", "ways"]
+test "in any duel, the noses that were explained are the ones that are forced" (
+  seed: Int,
+  is_solo: Bool,
+) {
+  var session = Session.new(seed, if is_solo { :easy } else { none })
+  var rng = random.new(seed), lines: List<Text> = ["next", "ways"]
   for seat in 0..seat_count { lines.push("why {name_of(seat)}") }
   for number in 1..=4 {
     lines.push("burn {number}")
@@ -147,6 +151,10 @@ test "in any duel, the noses that were explained are the ones that are forced" (
     for line in lines {
       if session.is_finished() { return }
       expect session.reply_to(line).all(row => row.size < 80)
+      if is_solo and not session.duel.act.is_over() {
+        expect session.duel.player_of(session.duel.act.turn()) == :one
+      }
+
       explained = session.argument.flat_map(step => step.found())
       for seat in 0..seat_count {
         expect explained.first_where(fact => fact.seat == seat)?.nose
