@@ -1,0 +1,37 @@
+#!/bin/sh
+# Plays whole duels through the built program, $PROGRAM. It runs in an empty folder.
+set -eu
+
+expect_line() {
+  grep -qE -- "$1" out || { echo "expected '$1', but the game ended:"; tail -20 out; exit 1; }
+}
+
+# Every move in turn, often enough to get through both acts.
+for _ in 1 2 3 4 5 6 7 8 9 10 11 12 13 14 15 16 17; do
+  for card in 1 2 3 4; do
+    for puppet in a b c d e f; do echo "$card $puppet"; done
+    echo "burn $card"
+  done
+  echo
+done > moves
+
+for options in --two-players '--level easy' '--level normal' '--level hard'; do
+  "$PROGRAM" $options --seed 12 < moves > out
+  expect_line '^The curtain falls(, and the duel goes to| on a draw)'
+done
+
+# The deepest search, which can't be beaten, even on the most extreme seeds.
+for seed in 0 1 2 3 4 5 6 7 -9223372036854775808 9223372036854775807; do
+  "$PROGRAM" --level perfect --seed "$seed" < moves > out
+  expect_line '^The curtain falls(, and the duel goes to the computer| on a draw)'
+done
+
+# A game with no seed says which it had, and that seed repeats it.
+"$PROGRAM" < moves > first
+"$PROGRAM" --seed "$(sed -n 's/.*use --seed \(.*\)\.$/\1/p' first)" < moves > out
+diff first out
+
+# A huge line, and one that isn't text, are only mistakes.
+{ head -c 20000000 /dev/zero | tr '\0' x; printf '\n\377\376\n'; cat moves; } | "$PROGRAM" --seed 1 > out
+[ "$(grep -c "^I didn't follow that" out)" = 2 ]
+expect_line '^The curtain falls(, and the duel goes to| on a draw)'
