@@ -75,6 +75,11 @@ pub fn Act.hand(self, troupe: Troupe) -> [Card] {
 pub fn Act.cards_left(self) -> Int { @red_hand.size + @blue_hand.size }
 
 pub fn Act.is_over(self) -> Bool {
+  claim result
+    == ((@red_hand.is_empty() and @blue_hand.is_empty()) or every seat in 0..seat_count {
+      @stage.forces(seat, :honest) or @stage.forces(seat, :lying)
+    })
+
   @cards_left() == 0 or every seat in 0..seat_count { @stage.verdict(seat) is not none }
 }
 
@@ -109,6 +114,11 @@ pub fn Act.play(edit self, move: Move) {
   claim succeeds == (old self).is_legal(move)
   claim if fails { identical(self, old self) }
   claim if succeeds { @cards_left() == (old self).cards_left() - 1 }
+  claim if succeeds {
+    played_by = (old self).turn()
+    @hand(played_by).count_of(move.card()) == (old self).hand(played_by).count_of(move.card()) - 1
+  }
+
   claim if succeeds { @turn() == (old self).turn().rival() }
   claim if succeeds {
     match move {

@@ -149,7 +149,7 @@ test "in any duel, the noses that were explained are the ones that are forced" (
   for _ in 0..17 {
     rng.shuffle(edit lines)
     for line in lines {
-      if session.is_finished() { return }
+      if session.is_finished() { break }
       expect session.reply_to(line).all(row => row.size < 80)
       if is_solo and not session.duel.act.is_over() {
         expect session.duel.player_of(session.duel.act.turn()) == :one
