@@ -20,3 +20,18 @@ SPEC.md is a short brief. These are the largest things that it leaves open, and 
 5. Every forced nose is explained, and each step of an explanation follows from the ones before.
 6. I'm never stuck without a move, and every duel ends.
 7. Neither player gets the better deal.
+
+## Other rules that a player would notice
+- A deal is eight different cards from a deck of twenty. Nobody draws more.
+- A card keeps its number, 1 to 4, for the whole act.
+- "Us" on a card means all six puppets, including the speaker.
+- "Everyone to my left" and the like need at least one puppet on that side.
+- A card that adds nothing new is still a legal move.
+- Against the computer, the person is Red in the first act. The levels look 1, 2, 4 and 8 turns
+  ahead, so the best result against `perfect` is a draw. The default is `normal`.
+- Equal totals are a draw.
+- The same seed, level and moves give the same game. The seed is printed at the end.
+- A refusal shows one conflict, even if there are several, and it may not be the smallest.
+- Commands ignore case, and any beginning of a puppet's name will do. A mistake costs no turn.
+- The end of the input is the same as `quit`, and exits with 0. A wrong option exits with 2, and
+  input that can't be read with 1.
