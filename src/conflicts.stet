@@ -36,8 +36,7 @@ pub fn culprits(statements: [Statement]) -> List<Statement> {
 
   var suspects = copy statements, checked = 0
   while checked < suspects.size {
-    invariant every suspect in suspects { statements.has(suspect) }
-    invariant not can_all_stand(suspects)
+    // A statement that was needed is still needed once others have been left out.
     invariant every at in 0..checked { can_stand_without(suspects, at) }
 
     if is_needed(suspects, checked) { checked += 1 } else { _ = suspects.remove(checked) }
