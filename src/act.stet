@@ -11,10 +11,14 @@ pub table Troupe | title: Str {
 }
 
 pub fn Troupe.rival(self) -> Troupe {
+  claim result != self
+
   if self == :red { :blue } else { :red }
 }
 
 pub fn owner_of(seat: Seat) -> Troupe {
+  claim (result == :red) == (seat is 0 | 2 | 4)
+
   if seat % 2 == 0 { :red } else { :blue }
 }
 
@@ -84,10 +88,15 @@ pub fn Act.is_over(self) -> Bool {
 }
 
 pub fn Act.can_give(self, card: Card, seat: Seat) -> Bool {
+  claim result
+    == (card.fits(seat) and can_all_stand(@stage.statements + [Statement { speaker: seat, card }]))
+
   card.fits(seat) and @stage.accepts(Statement { speaker: seat, card })
 }
 
 pub fn Act.can_burn(self, card: Card) -> Bool {
+  claim result == not any seat in 0..seat_count { @can_give(card, seat) }
+
   every seat in 0..seat_count { not @can_give(card, seat) }
 }
 
@@ -113,10 +122,29 @@ pub proof fn there_is_always_a_move(act: Act) {
 pub fn Act.play(edit self, move: Move) {
   claim succeeds == (old self).is_legal(move)
   claim if fails { identical(self, old self) }
+
+  // A move is refused for the first rule that it breaks, and for nothing else.
+  claim if (old self).is_over() {
+    fails Refusal.act_is_over
+  } else if not (old self).hand((old self).turn()).has(move.card()) {
+    fails Refusal.not_in_hand
+  } else {
+    match move {
+      :give(card, seat) if not card.fits(seat) => fails Refusal.missing_neighbor
+      :give(card, seat) if not (old self).can_give(card, seat) => fails Refusal.contradiction(_)
+      :burn(card) if not (old self).can_burn(card) => fails Refusal.still_playable
+      else => succeeds
+    }
+  }
+
+  // The card that was played leaves the mover's hand, and every other card stays where it was.
   claim if succeeds { @cards_left() == (old self).cards_left() - 1 }
   claim if succeeds {
     played_by = (old self).turn()
-    @hand(played_by).count_of(move.card()) == (old self).hand(played_by).count_of(move.card()) - 1
+    every troupe: Troupe, card: Card {
+      used = if troupe == played_by and card == move.card() { 1 } else { 0 }
+      @hand(troupe).count_of(card) == (old self).hand(troupe).count_of(card) - used
+    }
   }
 
   claim if succeeds { @turn() == (old self).turn().rival() }
@@ -136,6 +164,11 @@ pub fn Act.play(edit self, move: Move) {
       and every culprit in culprits {
         @stage.statements.has(culprit) or move == :give(culprit.card, culprit.speaker)
       }
+  }
+
+  // The refused card is always among the statements that are blamed.
+  claim if fails Refusal.contradiction(culprits) {
+    any culprit in culprits { move == :give(culprit.card, culprit.speaker) }
   }
 
   // A point that's won is never taken back.
