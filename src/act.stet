@@ -191,6 +191,13 @@ pub fn Act.play(edit self, move: Move) {
   _ = if mover == :red { @red_hand.remove(position) } else { @blue_hand.remove(position) }
 }
 
+// The act as a move would leave it. It fails as `play` does.
+pub fn Act.after(self, move: Move) -> Act {
+  var next = copy self
+  next.play(move)
+  next
+}
+
 pub fn Act.points(self, troupe: Troupe) -> Int {
   claim result == range_list(0, seat_count).count(seat => {
     @stage.forces(seat, if owner_of(seat) == troupe { :honest } else { :lying })

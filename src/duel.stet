@@ -1,5 +1,5 @@
 // A duel is two acts on one deal. The players change sides between them, so luck cancels out.
-import ./act { Act, Deal, Move, Troupe }
+import ./act { Act, Deal, Move, Refusal, Troupe, hand_size }
 
 pub type Player = one | two
 
@@ -8,6 +8,8 @@ pub type Duel {
   pub readonly act: Act,
   pub readonly first_act: Act?,  // It's kept here once the second has begun.
 }
+  // The first act is played to its end.
+  claim if @first_act is some(first) { first.is_over() }
 
 pub fn Duel.new(deal: Deal) -> Duel {
   claim result.deal == deal and result.act == Act.new(deal) and result.first_act is none
@@ -27,6 +29,9 @@ pub fn Duel.troupe_of(self, player: Player) -> Troupe {
 }
 
 pub fn Duel.player_of(self, troupe: Troupe) -> Player {
+  // Player one is Red in the first act, and Blue in the second.
+  claim (result == :one) == (troupe == if @first_act is none { :red } else { :blue })
+
   if (troupe == :red) == (@act_number() == 1) { :one } else { :two }
 }
 
@@ -34,10 +39,27 @@ pub fn Duel.is_at_interval(self) -> Bool { @act.is_over() and @first_act is none
 
 pub fn Duel.is_over(self) -> Bool { @act.is_over() and @first_act is not none }
 
-// Takes a turn, or fails with an act.Refusal.
+// The most that can still happen: a turn for each card, and the change of sides.
+spec fn Duel.turns_left(self) -> Int {
+  claim result >= 0
+
+  @act.cards_left() + if @first_act is none { 1 + 2 * hand_size } else { 0 }
+}
+
+// Takes a turn, or fails with a Refusal.
 pub fn Duel.play(edit self, move: Move) {
   claim @deal == old @deal and @first_act == old @first_act
   claim if fails { identical(self, old self) }
+
+  // A move is accepted or refused just as the act would have it, and has the same effect.
+  claim succeeds == (old @act).is_legal(move)
+  claim if succeeds { @act == (old @act).after(move) }
+  claim if fails Refusal(reason) {
+    (old @act).after(move) fails Refusal(same) and same == reason
+  }
+
+  claim every player: Player { @total(player) >= (old self).total(player) }
+  claim if succeeds { @turns_left() < (old self).turns_left() }
 
   @act.play(move)
 }
@@ -49,11 +71,20 @@ pub fn Duel.begin_second_act(edit self) {
   claim @act == Act.new(old @deal)
   claim every troupe: Troupe { @player_of(troupe) != (old self).player_of(troupe) }
   claim every player: Player { @total(player) == (old self).total(player) }
+  claim @deal == old @deal and @first_act == old @act
+  claim @turns_left() < (old self).turns_left()
 
   @first_act = replace(edit @act, Act.new(@deal))
 }
 
 pub fn Duel.total(self, player: Player) -> Int {
+  claim result == match (player, @first_act) {
+    (:one, none) => @act.points(:red)
+    (:two, none) => @act.points(:blue)
+    (:one, some(first)) => first.points(:red) + @act.points(:blue)
+    (:two, some(first)) => first.points(:blue) + @act.points(:red)
+  }
+
   troupe = @troupe_of(player)
   earlier = if @first_act is some(first) { first.points(troupe.rival()) } else { 0 }
   earlier + @act.points(troupe)
@@ -61,6 +92,16 @@ pub fn Duel.total(self, player: Player) -> Int {
 
 // The player with more points, or none if they're level.
 pub fn Duel.leader(self) -> Player? {
+  claim (result == :one) == (@total(:one) > @total(:two))
+  claim (result == :two) == (@total(:two) > @total(:one))
+
   if @total(:one) == @total(:two) { return none }
   if @total(:one) > @total(:two) { :one } else { :two }
+}
+
+// Neither player gets the better deal: if both acts are played alike, they finish level.
+pub proof fn the_same_play_is_a_draw(duel: Duel) {
+  require duel.first_act == duel.act
+
+  claim duel.is_over() and duel.leader() is none
 }

@@ -20,12 +20,13 @@ const unreachable_lead = seat_count + 1
 pub fn choose(act: Act, level: Level, seed: Int) -> Move {
   require not act.is_over()
 
+  claim act.is_legal(result)
+
   var moves = legal_moves(act), rng = random.stream(seed, act.cards_left())
   rng.shuffle(edit moves)
   var best = moves[0], best_lead = -unreachable_lead
   for move in moves {
-    var after = copy act
-    after.play(move) catch _ { panic("a legal move is never refused") }
+    after = act.after(move) catch _ { panic("a legal move is never refused") }
     lead = -outlook(after, level.turns_ahead - 1, -best_lead)
     if lead > best_lead {
       best = move
