@@ -42,6 +42,10 @@ pub data Fact { seat: Seat, nose: Nose }
 
 pub fn Fact.opposite(self) -> Fact { Fact { seat: @seat, nose: @nose.opposite() } }
 
+pub spec fn all_hold(facts: [Fact], assignment: Assignment) -> Bool {
+  every fact in facts { nose_of(assignment, fact.seat) == fact.nose }
+}
+
 pub fn facts_of(assignment: Assignment) -> List<Fact> {
   List.filled_by(seat_count, seat => Fact { seat, nose: nose_of(assignment, seat) })
 }
