@@ -1,7 +1,8 @@
 // Finds short arguments, of the kind that a person would give, for what the referee has decided.
 import ./cards { Statement }
-import ./puppets { Fact, Nose, seat_count }
-import ./stage { Stage }
+import ./puppets { Assignment, Fact, Nose, all_hold, seat_count }
+import ./soundness { all_conclusions, conclusions, ends_in_clash, follows, is_sound }
+import ./stage { Stage, can_all_stand, is_consistent }
 import ./worlds { Worlds }
 
 // Each step uses one statement, and lists just the known noses that it needs.
@@ -12,11 +13,19 @@ pub type Step =
 
 // What's known after this step that wasn't before.
 pub fn Step.found(self) -> List<Fact> {
+  claim result == conclusions(self)
+
   match self {
     :infer(_, _, found) => found
     :clash(_, _) => []
     :refute(supposed, _) => [supposed.opposite()]
   }
+}
+
+pub fn found_by(steps: [Step]) -> List<Fact> {
+  claim result == all_conclusions(steps)
+
+  steps.flat_map(step => step.found())
 }
 
 fn Step.relies_on(self) -> List<Fact> {
@@ -41,22 +50,72 @@ pub fn steps_behind(argument: [Step], fact: Fact) -> List<Step> {
 
 // Argues from the noses that are already explained to all the others that the stage forces.
 pub fn explain_forced(stage: Stage, explained: [Fact]) -> List<Step> {
+  proved require every fact in explained { stage.forces(fact.seat, fact.nose) }
+
+  claim is_sound(result, stage.statements, explained)
+  claim every fact: Fact {
+    stage.forces(fact.seat, fact.nose) == (explained.has(fact) or all_conclusions(result).has(fact))
+  }
+
   var search = Search.new(stage.statements), known = worlds.given(explained), steps = List<Step>()
   loop {
+    invariant is_sound(steps, stage.statements, explained) and known.is_list_of_facts()
+    invariant every world: Assignment {
+      if is_consistent(stage.statements, world) { known.has(world) }
+    }
+
+    invariant every fact: Fact {
+      known.agree_on(fact) == (explained.has(fact) or all_conclusions(steps).has(fact))
+    }
+
     pending = forced_facts(stage).filter(fact => known.agreed_nose(fact.seat) is none)
     step = search.easiest_step(known, pending) else return steps
-    known = known.intersection(worlds.given(step.found()))
+    proof soundness.one_more_step(steps, stage.statements, explained, step, known.facts())
+    prove every world: Assignment {
+      if is_consistent(stage.statements, world) { all_hold(conclusions(step), world) }
+    } by {
+      soundness.never_misleads(steps + [step], stage.statements, explained, world)
+    }
+
+    known = learn(known, step.found())
     steps.push(step)
   }
 }
 
-// Argues from nothing to a clash. The statements must have no consistent assignment.
+// Argues from nothing to a clash.
 pub fn explain_conflict(statements: [Statement]) -> List<Step> {
+  proved require not can_all_stand(statements)
+
+  claim is_sound(result, statements, []) and ends_in_clash(result)
+
   var search = Search.new(statements)
-  search.steps_to_clash(worlds.all)
+  steps = search.steps_to_clash(worlds.given([]))
+  proof soundness.still_sound(steps, search.statements, worlds.given([]).facts(), statements, [])
+  steps
+}
+
+// What's known once these facts are too.
+fn learn(known: Worlds, facts: [Fact]) -> Worlds {
+  proved require known.is_list_of_facts()
+  proved require any world: Assignment { known.has(world) and all_hold(facts, world) }
+
+  claim result.is_list_of_facts()
+  claim every world: Assignment {
+    result.has(world) == (known.has(world) and all_hold(facts, world))
+  }
+
+  claim every fact: Fact {
+    result.agree_on(fact) == (known.agree_on(fact) or facts.has(fact))
+  }
+
+  learned = known.intersection(worlds.given(facts))
+  proof worlds.learning(known, facts, learned)
+  learned
 }
 
 fn forced_facts(stage: Stage) -> List<Fact> {
+  claim every fact: Fact { result.has(fact) == stage.forces(fact.seat, fact.nose) }
+
   var facts = List<Fact>()
   for seat in 0..seat_count {
     if stage.verdict(seat) is some(nose) { facts.push(Fact { seat, nose }) }
@@ -67,12 +126,20 @@ fn forced_facts(stage: Stage) -> List<Fact> {
 
 // A statement, with the assignments that it allows and those that make it true.
 type Clue { statement: Statement, allowed: Worlds, true_in: Worlds }
+  claim every world: Assignment { @allowed.has(world) == @statement.allows(world) }
 
 type Reading = nothing_new | narrows_to(Worlds) | clashes
 
-// What a person can see at once from one statement. In this file, `known` always holds every
-// assignment that fits some list of facts.
+// What a person can see at once from one statement.
 fn Clue.read(self, known: Worlds) -> Reading {
+  claim (result == :clashes)
+    == every world: Assignment { not (known.has(world) and @statement.allows(world)) }
+  claim if result is :narrows_to(narrowed) {
+    every world: Assignment {
+      if known.has(world) and @statement.allows(world) { narrowed.has(world) }
+    }
+  }
+
   left = known.intersection(@allowed)
   if left.is_empty() { return :clashes }
 
@@ -88,6 +155,14 @@ fn Clue.read(self, known: Worlds) -> Reading {
 }
 
 fn Clue.step(self, known: Worlds) -> Step? {
+  proved require known.is_list_of_facts()
+
+  claim if result is some(step) { soundness.follows_from_one(step, @statement, known.facts()) }
+
+  claim if result is some(step) {
+    any world: Assignment { known.has(world) and all_hold(conclusions(step), world) }
+  }
+
   match @read(known) {
     :nothing_new => none
     :clashes => :clash(@statement, @facts_needed(known, reading => reading == :clashes))
@@ -97,6 +172,7 @@ fn Clue.step(self, known: Worlds) -> Step? {
         reading is :narrows_to(rest) and rest.is_within(worlds.given(found))
       })
 
+      prove soundness.implies(@statement, given, found)
       :infer(@statement, given, found)
     }
   }
@@ -104,7 +180,13 @@ fn Clue.step(self, known: Worlds) -> Step? {
 
 // Leaves out each known fact that the reading can do without, apart from the speaker's own nose.
 fn Clue.facts_needed(self, known: Worlds, is_enough: fn(Reading) -> Bool) -> List<Fact> {
+  proved require known.is_list_of_facts() and is_enough(@read(known))
+
+  claim every fact in result { known.agree_on(fact) }
+  claim is_enough(@read(worlds.given(result)))
+
   var needed = known.facts()
+  proof worlds.rebuilt_from_facts(known)
   for fact in known.facts() {
     others = needed.filter(other => other != fact)
     if fact.seat != @statement.speaker and is_enough(@read(worlds.given(others))) {
@@ -121,11 +203,27 @@ type Tactic = use_clue(Clue) | suppose(Fact)
 type Plan { tactic: Tactic, length: Int }
 
 // There are only 3^6 things that could be known, so it tries them all and remembers each plan.
-type Search { clues: List<Clue>, plans: Map<Worlds, Plan> = Map() }
+type Search {
+  statements: ProofOnly<List<Statement>>,
+  clues: List<Clue>,
+  plans: Map<Worlds, Plan> = Map(),
+}
+  claim every clue in @clues { @statements.has(clue.statement) }
+  claim every known, plan in @plans { plan.tactic.suits(@clues, known) }
+
+spec fn Tactic.suits(self, clues: [Clue], known: Worlds) -> Bool {
+  match self {
+    :use_clue(clue) => clues.has(clue)
+    :suppose(fact) => not known.agree_on(fact) and not known.agree_on(fact.opposite())
+  }
+}
 
 fn Search.new(statements: [Statement]) -> Search {
+  claim result.statements == statements
+
   // The newest card comes first, so that an argument starts from it where it can.
   Search {
+    statements: proof_only(statements),
     clues: statements.reversed().map(statement => Clue {
       statement,
       allowed: worlds.matching(world => statement.allows(world)),
@@ -136,24 +234,65 @@ fn Search.new(statements: [Statement]) -> Search {
 
 // A step that finds one of the pending facts, or none if there are none.
 fn Search.easiest_step(edit self, known: Worlds, pending: [Fact]) -> Step? {
+  proved require known.is_list_of_facts()
+  proved require every fact in pending { not known.agree_on(fact) }
+
+  claim @statements == old @statements and @clues == old @clues
+  claim match result {
+    some(step) => follows(step, @statements, known.facts())
+    none => pending.is_empty()
+  }
+
   for clue in @clues {
     if clue.step(known) is some(step) { return step }
   }
 
   lengths = pending.map(fact => @plan(known.assuming(fact.opposite())).length)
   supposed = pending[try lengths.find_min_by(length => length)].opposite()
-  :refute(supposed, @steps_to_clash(known.assuming(supposed)))
+  @refute(known, supposed)
+}
+
+// Supposes a nose, and argues from it to a clash.
+fn Search.refute(edit self, known: Worlds, supposed: Fact) -> Step {
+  proved require known.is_list_of_facts() and not known.agree_on(supposed.opposite())
+
+  claim @statements == old @statements and @clues == old @clues
+  claim follows(result, @statements, known.facts())
+    and result is :refute(fact, _)
+    and fact == supposed
+
+  supposing = known.assuming(supposed)
+  proof worlds.learning(known, [supposed], supposing)
+  steps = @steps_to_clash(supposing)
+  proof soundness.still_sound(
+    steps,
+    @statements,
+    supposing.facts(),
+    @statements,
+    known.facts() + [supposed],
+  )
+  :refute(supposed, steps)
 }
 
 fn Search.steps_to_clash(edit self, start: Worlds) -> List<Step> {
+  proved require start.is_list_of_facts()
+
+  claim @statements == old @statements and @clues == old @clues
+  claim is_sound(result, @statements, start.facts()) and ends_in_clash(result)
+
   var known = start, steps = List<Step>()
   while steps.last() is not some(:clash(_, _)) {
-    step: Step = match @plan(known).tactic {
-      :use_clue(clue) => clue.step(known) else panic("a plan only uses a clue that helps")
-      :suppose(fact) => :refute(fact, @steps_to_clash(known.assuming(fact)))
+    invariant every fact: Fact {
+      known.agree_on(fact) == (start.agree_on(fact) or all_conclusions(steps).has(fact))
     }
 
-    known = known.intersection(worlds.given(step.found()))
+    step: Step = match @plan(known).tactic {
+      :use_clue(clue) => clue.step(known) else panic("a plan only uses a clue that helps")
+      :suppose(fact) => @refute(known, fact)
+    }
+
+    proof soundness.one_more_step(steps, @statements, start.facts(), step, known.facts())
+    known = learn(known, step.found())
     steps.push(step)
   }
 
@@ -161,6 +300,9 @@ fn Search.steps_to_clash(edit self, start: Worlds) -> List<Step> {
 }
 
 fn Search.plan(edit self, known: Worlds) -> Plan {
+  claim @statements == old @statements and @clues == old @clues
+  claim result.tactic.suits(@clues, known)
+
   if @plans.get(known) is some(plan) { return plan }
   if @clues.first_where(clue => clue.read(known) == :clashes) is some(clue) {
     return Plan { tactic: :use_clue(clue), length: 1 }
@@ -174,6 +316,8 @@ fn Search.plan(edit self, known: Worlds) -> Plan {
   }
 
   for seat in 0..seat_count {
+    invariant every option in options { option.tactic.suits(@clues, known) }
+
     if known.agreed_nose(seat) is not none { continue }
 
     // A supposition takes a sentence to make and one to withdraw. The shorter case is the one

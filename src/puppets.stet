@@ -13,6 +13,8 @@ pub fn name_of(seat: Seat) -> Str { names[seat] }
 pub type Nose = honest | lying
 
 pub fn Nose.opposite(self) -> Nose {
+  claim result != self
+
   if self == :honest { :lying } else { :honest }
 }
 
@@ -40,7 +42,11 @@ expect nose_of(0b000010, 1) == :lying and nose_of(0b000010, 0) == :honest
 // That one puppet has a certain nose.
 pub data Fact { seat: Seat, nose: Nose }
 
-pub fn Fact.opposite(self) -> Fact { Fact { seat: @seat, nose: @nose.opposite() } }
+pub fn Fact.opposite(self) -> Fact {
+  claim result.seat == @seat and result.nose != @nose
+
+  Fact { seat: @seat, nose: @nose.opposite() }
+}
 
 pub spec fn all_hold(facts: [Fact], assignment: Assignment) -> Bool {
   every fact in facts { nose_of(assignment, fact.seat) == fact.nose }

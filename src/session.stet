@@ -7,6 +7,8 @@ import ./duel { Duel, Player }
 import ./narration
 import ./puppets { Fact, Nose, Seat, name_of }
 import ./rival { Level }
+import ./soundness { all_conclusions, is_sound }
+import ./stage { can_all_stand }
 
 const rules = """
   Hand statement cards to the puppets, a card each turn. All that an honest
@@ -35,10 +37,15 @@ pub type Session {
   seed: Int,
   computer: Level?,  // It's player two, unless two people are playing.
   duel: Duel,
-  argument: List<Step> = [],  // It explains every nose that this act has forced so far.
+  argument: List<Step> = [],
   has_quit: Bool = false,
   output: List<Text> = [],
 }
+  // The argument explains just the noses that this act has forced so far, from what's on the stage.
+  claim is_sound(@argument, @duel.act.stage.statements, [])
+  claim every fact: Fact {
+    all_conclusions(@argument).has(fact) == @duel.act.stage.forces(fact.seat, fact.nose)
+  }
 
 pub fn Session.new(seed: Int, computer: Level?) -> Session {
   var session = Session { seed, computer, duel: Duel.new(Deal.shuffled(seed)) }
@@ -124,27 +131,34 @@ fn Session.let_computer_move(edit self) {
 }
 
 fn Session.play(edit self, move: Move) {
+  claim if fails Refusal.contradiction(culprits) { not can_all_stand(culprits) }
+
   mover = @duel.act.turn().title
+  spec before = @duel.act.stage.statements
   @duel.play(move)
+  explained = deduction.found_by(@argument)
+  steps = deduction.explain_forced(@duel.act.stage, explained)
+  proof soundness.still_sound(@argument, before, [], @duel.act.stage.statements, [])
+  proof soundness.joined(@argument, steps, @duel.act.stage.statements)
+  @argument.extend(steps)
+
   @say("")
   @say(match move {
     :give(card, seat) => "{mover} gives {name_of(seat)} \"{card.words}.\""
     :burn(card) => "{mover} burns \"{card.words}.\""
   })
 
-  @explain_new_noses()
+  @say_new_noses(steps)
 }
 
-fn Session.explain_new_noses(edit self) {
-  steps = deduction.explain_forced(@duel.act.stage, @argument.flat_map(step => step.found()))
+fn Session.say_new_noses(edit self, steps: [Step]) {
   if steps.is_empty() {
     @say("No new nose is forced.")
     return
   }
 
-  @say("Now we know that {narration.clause(steps.flat_map(step => step.found()))}:")
+  @say("Now we know that {narration.clause(deduction.found_by(steps))}:")
   @say_lines(narration.narrate(steps))
-  @argument.append(steps)
 }
 
 fn Session.say_why(edit self, seat: Seat) {
@@ -170,6 +184,8 @@ fn Session.say_ways(edit self) {
 }
 
 fn Session.say_refusal(edit self, refusal: Refusal, move: Move, number: CardNumber) {
+  proved require if refusal is :contradiction(culprits) { not can_all_stand(culprits) }
+
   match refusal {
     :act_is_over => @say("This act is over.")
     :not_in_hand => @say("You've already used card {number}.")

@@ -5,12 +5,23 @@ import ./puppets {
 
 pub data Worlds { bits: u64 }
 
-pub spec fn Worlds.has(self, assignment: Assignment) -> Bool { ((@bits >> assignment) & 1) == 1 }
+pub spec fn Worlds.has(self, assignment: Assignment) -> Bool {
+  opaque
+  ((@bits >> assignment) & 1) == 1
+}
 
 // All of these assignments give the puppet this nose.
 pub spec fn Worlds.agree_on(self, fact: Fact) -> Bool {
   every world: Assignment {
     if @has(world) { nose_of(world, fact.seat) == fact.nose }
+  }
+}
+
+// These are all the assignments that fit some list of facts, and there's at least one.
+pub spec fn Worlds.is_list_of_facts(self) -> Bool {
+  opaque
+  @bits != 0 and every world: Assignment {
+    @has(world) or any fact: Fact { @agree_on(fact) and nose_of(world, fact.seat) != fact.nose }
   }
 }
 
@@ -36,9 +47,13 @@ const where_lying = List.filled_by(seat_count, seat => matching(world => lies(wo
 // The assignments in which all of these facts hold.
 pub fn given(facts: [Fact]) -> Worlds {
   claim every world: Assignment { result.has(world) == all_hold(facts, world) }
+  claim if not result.is_empty() {
+    result.is_list_of_facts() and every fact: Fact { result.agree_on(fact) == facts.has(fact) }
+  }
 
   var worlds = all
   for fact in facts { worlds = worlds.assuming(fact) }
+  proof if not worlds.is_empty() { facts_imply_no_others(worlds, facts) }
   worlds
 }
 
@@ -86,7 +101,13 @@ pub fn Worlds.agreed_nose(self, seat: Seat) -> Nose? {
 
 // All that these assignments agree about, from left to right.
 pub fn Worlds.facts(self) -> List<Fact> {
+  require not @is_empty()
+
+  claim never panics
   claim every fact: Fact { result.has(fact) == @agree_on(fact) }
+  claim if @is_list_of_facts() {
+    every world: Assignment { @has(world) == all_hold(result, world) }
+  }
 
   var facts = List<Fact>()
   for seat in 0..seat_count {
@@ -97,4 +118,43 @@ pub fn Worlds.facts(self) -> List<Fact> {
   }
 
   facts
+}
+
+// Knowing some noses says nothing about the rest, since any other could be turned round.
+proof fn facts_imply_no_others(worlds: Worlds, facts: [Fact]) {
+  require not worlds.is_empty()
+  require every world: Assignment { worlds.has(world) == all_hold(facts, world) }
+
+  claim worlds.is_list_of_facts()
+  claim every fact: Fact { worlds.agree_on(fact) == facts.has(fact) }
+
+  prove every fact: Fact, world: Assignment {
+    if worlds.has(world) and worlds.agree_on(fact) { facts.has(fact) }
+  } by {
+    turned = world ^ (1 << fact.seat)
+    prove every seat: Seat {
+      (nose_of(turned, seat) == nose_of(world, seat)) == (seat != fact.seat)
+    }
+  }
+}
+
+// To learn some facts is to know those as well, and no others.
+pub proof fn learning(before: Worlds, facts: [Fact], after: Worlds) {
+  require before.is_list_of_facts() and not after.is_empty()
+  require every world: Assignment {
+    after.has(world) == (before.has(world) and all_hold(facts, world))
+  }
+
+  claim after.is_list_of_facts()
+  claim every fact: Fact {
+    after.agree_on(fact) == (before.agree_on(fact) or facts.has(fact))
+  }
+
+  facts_imply_no_others(after, before.facts() + facts)
+}
+
+pub proof fn rebuilt_from_facts(worlds: Worlds) {
+  require worlds.is_list_of_facts()
+
+  claim given(worlds.facts()) == worlds
 }

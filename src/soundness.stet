@@ -1,0 +1,156 @@
+// What it takes for an argument to be sound. Only claims use this, and none of it is built.
+import ./cards { Statement }
+import ./deduction { Step }
+import ./puppets { Assignment, Fact, all_hold }
+
+// The noses that a step says it has found.
+pub spec fn conclusions(step: Step) -> [Fact] {
+  match step {
+    :infer(_, _, found) => found
+    :clash(_, _) => []
+    :refute(supposed, _) => [supposed.opposite()]
+  }
+}
+
+pub spec fn all_conclusions(steps: [Step]) -> [Fact] { steps.flat_map(step => conclusions(step)) }
+
+pub spec fn ends_in_clash(steps: [Step]) -> Bool { steps.last() is some(:clash(_, _)) }
+
+// The step quotes this statement and cites only known noses, and those alone bear it out.
+pub spec fn follows_from_one(step: Step, statement: Statement, known: [Fact]) -> Bool {
+  match step {
+    :infer(quoted, given, found) => {
+      quoted == statement
+        and (every fact in given { known.has(fact) })
+        and implies(statement, given, found)
+    }
+    :clash(quoted, given) => {
+      quoted == statement
+        and (every fact in given { known.has(fact) })
+        and is_impossible(statement, given)
+    }
+    :refute(_, _) => false
+  }
+}
+
+pub spec fn implies(statement: Statement, given: [Fact], found: [Fact]) -> Bool {
+  every world: Assignment {
+    if statement.allows(world) and all_hold(given, world) { all_hold(found, world) }
+  }
+}
+
+pub spec fn is_impossible(statement: Statement, given: [Fact]) -> Bool {
+  every world: Assignment { not (statement.allows(world) and all_hold(given, world)) }
+}
+
+pub spec fn follows(step: Step, statements: [Statement], known: [Fact]) -> Bool {
+  match step {
+    :infer(statement, _, _) | :clash(statement, _) => {
+      statements.has(statement) and follows_from_one(step, statement, known)
+    }
+    :refute(supposed, steps) => {
+      is_sound(steps, statements, known + [supposed]) and ends_in_clash(steps)
+    }
+  }
+}
+
+// Each step follows from one of the statements, what was known at the start, and the steps before.
+pub spec fn is_sound(steps: [Step], statements: [Statement], known: [Fact]) -> Bool {
+  every at, step in steps {
+    follows(step, statements, known + all_conclusions(steps[..at]))
+  }
+}
+
+// Nothing that follows is lost when more is said, or more is known.
+pub proof fn still_follows(
+  step: Step,
+  statements: [Statement],
+  known: [Fact],
+  more_statements: [Statement],
+  more_known: [Fact],
+) {
+  require follows(step, statements, known)
+  require every statement in statements { more_statements.has(statement) }
+  require every fact in known { more_known.has(fact) }
+
+  claim follows(step, more_statements, more_known)
+}
+
+pub proof fn still_sound(
+  steps: [Step],
+  statements: [Statement],
+  known: [Fact],
+  more_statements: [Statement],
+  more_known: [Fact],
+) {
+  require is_sound(steps, statements, known)
+  require every statement in statements { more_statements.has(statement) }
+  require every fact in known { more_known.has(fact) }
+
+  claim is_sound(steps, more_statements, more_known)
+
+  prove every at, step in steps {
+    follows(step, more_statements, more_known + all_conclusions(steps[..at]))
+  } by {
+    earlier = all_conclusions(steps[..at])
+    still_follows(step, statements, known + earlier, more_statements, more_known + earlier)
+  }
+}
+
+// A sound argument never misleads. In any assignment that fits the statements and what was known,
+// all that it finds is so, and it doesn't end in a clash.
+pub proof fn never_misleads(
+  steps: [Step],
+  statements: [Statement],
+  known: [Fact],
+  world: Assignment,
+) {
+  require is_sound(steps, statements, known) and all_hold(known, world)
+  require every statement in statements { statement.allows(world) }
+
+  claim all_hold(all_conclusions(steps), world) and not ends_in_clash(steps)
+
+  last = steps.last() else return
+  before = steps[..steps.size - 1]
+  never_misleads(before, statements, known, world)
+  so_far = known + all_conclusions(before)
+  prove follows(last, statements, so_far)
+  if last is :refute(supposed, inner) and all_hold([supposed], world) {
+    never_misleads(inner, statements, so_far + [supposed], world)
+  }
+}
+
+// An argument can go on with any step that follows from what it has found.
+pub proof fn one_more_step(
+  steps: [Step],
+  statements: [Statement],
+  known: [Fact],
+  step: Step,
+  so_far: [Fact],
+) {
+  require is_sound(steps, statements, known) and follows(step, statements, so_far)
+  require every fact in so_far { known.has(fact) or all_conclusions(steps).has(fact) }
+
+  claim is_sound(steps + [step], statements, known)
+  claim all_conclusions(steps + [step]) == all_conclusions(steps) + conclusions(step)
+
+  still_follows(step, statements, so_far, statements, known + all_conclusions(steps))
+}
+
+// One argument can carry on from where another stopped.
+pub proof fn joined(first: [Step], second: [Step], statements: [Statement]) {
+  require is_sound(first, statements, []) and is_sound(second, statements, all_conclusions(first))
+
+  claim is_sound(first + second, statements, [])
+
+  last = second.last() else return
+  before = second[..second.size - 1]
+  joined(first, before, statements)
+  one_more_step(
+    first + before,
+    statements,
+    [],
+    last,
+    all_conclusions(first) + all_conclusions(before),
+  )
+}
