@@ -29,6 +29,8 @@ pub fn found_by(steps: [Step]) -> List<Fact> {
 }
 
 fn Step.relies_on(self) -> List<Fact> {
+  claim result == soundness.cited(self)
+
   match self {
     :infer(_, given, _) | :clash(_, given) => given
     :refute(_, steps) => steps.flat_map(step => step.relies_on())
@@ -36,16 +38,55 @@ fn Step.relies_on(self) -> List<Fact> {
 }
 
 // The part of an argument that leads to one fact.
-pub fn steps_behind(argument: [Step], fact: Fact) -> List<Step> {
+pub fn steps_behind(
+  argument: [Step],
+  fact: Fact,
+  statements: ProofOnly<List<Statement>>,
+) -> List<Step> {
+  proved require is_sound(argument, statements, []) and all_conclusions(argument).has(fact)
+
+  claim is_sound(result, statements, []) and all_conclusions(result).has(fact)
+
   var wanted: List<Fact> = [fact], steps = List<Step>()
-  for step in reverse argument {
+  for at, step in reverse argument {
+    invariant is_sound(steps, statements, wanted_from(argument[..at], wanted))
+    invariant wanted_from(argument[..at], wanted).has(fact) or all_conclusions(steps).has(fact)
+
+    spec owed = wanted_from(argument[..at + 1], wanted)
+    prove all_conclusions(argument[..at + 1]) == all_conclusions(argument[..at]) + conclusions(step)
     if step.found().any(found => wanted.has(found)) {
       wanted.append(step.relies_on())
-      steps.push(step)
+      spec known = wanted_from(argument[..at], wanted)
+      proof soundness.needs_only_what_it_cites(
+        step,
+        statements,
+        all_conclusions(argument[..at]),
+        known,
+      )
+      proof soundness.still_sound(steps, statements, owed, statements, known + conclusions(step))
+      proof soundness.one_more_step([], statements, known, step, known)
+      proof soundness.joined([step], steps, statements, known)
+      steps.insert(0, step)
+    } else {
+      proof soundness.still_sound(
+        steps,
+        statements,
+        owed,
+        statements,
+        wanted_from(argument[..at], wanted),
+      )
     }
   }
 
-  steps.reversed()
+  steps
+}
+
+spec fn wanted_from(steps: [Step], wanted: [Fact]) -> [Fact] {
+  claim every fact: Fact {
+    result.has(fact) == (all_conclusions(steps).has(fact) and wanted.has(fact))
+  }
+
+  all_conclusions(steps).filter(fact => wanted.has(fact))
 }
 
 // Argues from the noses that are already explained to all the others that the stage forces.

@@ -66,7 +66,8 @@ test "every forced nose and every refusal has a sound argument" (offers: List<(S
   // The steps behind one nose stand by themselves.
   for fact in known {
     var found = List<Fact>()
-    expect not check(steps_behind(argument, fact), stage.statements, edit found)
+    steps = steps_behind(argument, fact, proof_only(stage.statements))
+    expect not check(steps, stage.statements, edit found)
     expect found.has(fact)
   }
 }

@@ -139,7 +139,7 @@ fn Session.play(edit self, move: Move) {
   explained = deduction.found_by(@argument)
   steps = deduction.explain_forced(@duel.act.stage, explained)
   proof soundness.still_sound(@argument, before, [], @duel.act.stage.statements, [])
-  proof soundness.joined(@argument, steps, @duel.act.stage.statements)
+  proof soundness.joined(@argument, steps, @duel.act.stage.statements, [])
   @argument.extend(steps)
 
   @say("")
@@ -165,7 +165,8 @@ fn Session.say_why(edit self, seat: Seat) {
   if @duel.act.stage.verdict(seat) is some(nose) {
     fact = Fact { seat, nose }
     @say("Here's why {narration.clause([fact])}:")
-    @say_lines(narration.narrate(deduction.steps_behind(@argument, fact)))
+    steps = deduction.steps_behind(@argument, fact, proof_only(@duel.act.stage.statements))
+    @say_lines(narration.narrate(steps))
     return
   }
 

@@ -138,19 +138,50 @@ pub proof fn one_more_step(
 }
 
 // One argument can carry on from where another stopped.
-pub proof fn joined(first: [Step], second: [Step], statements: [Statement]) {
-  require is_sound(first, statements, []) and is_sound(second, statements, all_conclusions(first))
+pub proof fn joined(first: [Step], second: [Step], statements: [Statement], known: [Fact]) {
+  require is_sound(first, statements, known)
+  require is_sound(second, statements, known + all_conclusions(first))
 
-  claim is_sound(first + second, statements, [])
+  claim is_sound(first + second, statements, known)
 
   last = second.last() else return
   before = second[..second.size - 1]
-  joined(first, before, statements)
-  one_more_step(
-    first + before,
-    statements,
-    [],
-    last,
-    all_conclusions(first) + all_conclusions(before),
-  )
+  joined(first, before, statements, known)
+  so_far = known + all_conclusions(first) + all_conclusions(before)
+  one_more_step(first + before, statements, known, last, so_far)
+}
+
+// The noses that a step, or any step inside it, gives as reasons.
+pub spec fn cited(step: Step) -> [Fact] {
+  match step {
+    :infer(_, given, _) | :clash(_, given) => given
+    :refute(_, steps) => steps.flat_map(inner => cited(inner))
+  }
+}
+
+pub proof fn needs_only_what_it_cites(
+  step: Step,
+  statements: [Statement],
+  known: [Fact],
+  kept: [Fact],
+) {
+  require follows(step, statements, known)
+  require every fact in cited(step) {
+    if known.has(fact) { kept.has(fact) }
+  }
+
+  claim follows(step, statements, kept)
+
+  :refute(supposed, steps) = step else return
+  prove every at, inner in steps {
+    follows(inner, statements, kept + [supposed] + all_conclusions(steps[..at]))
+  } by {
+    earlier = all_conclusions(steps[..at])
+    needs_only_what_it_cites(
+      inner,
+      statements,
+      known + [supposed] + earlier,
+      kept + [supposed] + earlier,
+    )
+  }
 }
