@@ -1,6 +1,6 @@
 // Finds short arguments, of the kind that a person would give, for what the referee has decided.
 import ./cards { Statement }
-import ./puppets { Assignment, Fact, Nose, all_hold, seat_count }
+import ./puppets { Assignment, Fact, all_hold, seat_count }
 import ./soundness { all_conclusions, conclusions, ends_in_clash, follows, is_sound }
 import ./stage { Stage, can_all_stand, is_consistent }
 import ./worlds { Worlds }
@@ -93,6 +93,8 @@ spec fn wanted_from(steps: [Step], wanted: [Fact]) -> [Fact] {
 pub fn explain_forced(stage: Stage, explained: [Fact]) -> List<Step> {
   proved require every fact in explained { stage.forces(fact.seat, fact.nose) }
 
+  claim terminates
+  claim never panics except ["deep recursion"]
   claim is_sound(result, stage.statements, explained)
   claim every fact: Fact {
     stage.forces(fact.seat, fact.nose) == (explained.has(fact) or all_conclusions(result).has(fact))
@@ -100,6 +102,7 @@ pub fn explain_forced(stage: Stage, explained: [Fact]) -> List<Step> {
 
   var search = Search.new(stage.statements), known = worlds.given(explained), steps = List<Step>()
   loop {
+    decreases known.count()
     invariant is_sound(steps, stage.statements, explained) and known.is_list_of_facts()
     invariant every world: Assignment {
       if is_consistent(stage.statements, world) { known.has(world) }
@@ -113,7 +116,9 @@ pub fn explain_forced(stage: Stage, explained: [Fact]) -> List<Step> {
     step = search.easiest_step(known, pending) else return steps
     proof soundness.one_more_step(steps, stage.statements, explained, step, known.facts())
     prove every world: Assignment {
-      if is_consistent(stage.statements, world) { all_hold(conclusions(step), world) }
+      if is_consistent(stage.statements, world) {
+        all_hold(conclusions(step), world) and step is not :clash(_, _)
+      }
     } by {
       soundness.never_misleads(steps + [step], stage.statements, explained, world)
     }
@@ -127,6 +132,8 @@ pub fn explain_forced(stage: Stage, explained: [Fact]) -> List<Step> {
 pub fn explain_conflict(statements: [Statement]) -> List<Step> {
   proved require not can_all_stand(statements)
 
+  claim terminates
+  claim never panics except ["deep recursion"]
   claim is_sound(result, statements, []) and ends_in_clash(result)
 
   var search = Search.new(statements)
@@ -149,8 +156,12 @@ fn learn(known: Worlds, facts: [Fact]) -> Worlds {
     result.agree_on(fact) == (known.agree_on(fact) or facts.has(fact))
   }
 
+  claim result.count() <= known.count()
+  claim if any fact in facts { not known.agree_on(fact) } { result.count() < known.count() }
+
   learned = known.intersection(worlds.given(facts))
   proof worlds.learning(known, facts, learned)
+  proof if learned != known { worlds.a_part_is_smaller(known, learned) }
   learned
 }
 
@@ -173,6 +184,10 @@ type Reading = nothing_new | narrows_to(Worlds) | clashes
 
 // What a person can see at once from one statement.
 fn Clue.read(self, known: Worlds) -> Reading {
+  claim if known.is_list_of_facts() and result is :narrows_to(narrowed) {
+    narrowed.is_list_of_facts() and narrowed.is_within(known) and narrowed != known
+  }
+
   claim (result == :clashes)
     == every world: Assignment { not (known.has(world) and @statement.allows(world)) }
   claim if result is :narrows_to(narrowed) {
@@ -192,6 +207,7 @@ fn Clue.read(self, known: Worlds) -> Reading {
   if judges_speaker and not is_plain { return :nothing_new }
 
   narrowed = worlds.given(left.facts())
+  proof worlds.summing_up(left, known)
   if narrowed == known { :nothing_new } else { :narrows_to(narrowed) }
 }
 
@@ -199,10 +215,12 @@ fn Clue.step(self, known: Worlds) -> Step? {
   proved require known.is_list_of_facts()
 
   claim if result is some(step) { soundness.follows_from_one(step, @statement, known.facts()) }
-
   claim if result is some(step) {
     any world: Assignment { known.has(world) and all_hold(conclusions(step), world) }
   }
+
+  claim (result is none) == (@read(known) == :nothing_new)
+  claim if result is some(step) { step.gets_further(known) }
 
   match @read(known) {
     :nothing_new => none
@@ -213,7 +231,6 @@ fn Clue.step(self, known: Worlds) -> Step? {
         reading is :narrows_to(rest) and rest.is_within(worlds.given(found))
       })
 
-      prove soundness.implies(@statement, given, found)
       :infer(@statement, given, found)
     }
   }
@@ -238,6 +255,10 @@ fn Clue.facts_needed(self, known: Worlds, is_enough: fn(Reading) -> Bool) -> Lis
   needed
 }
 
+spec fn Step.gets_further(self, known: Worlds) -> Bool {
+  self is :clash(_, _) or any fact in conclusions(self) { not known.agree_on(fact) }
+}
+
 type Tactic = use_clue(Clue) | suppose(Fact)
 
 // The first step of the shortest way to a clash, and the number of sentences in all of it.
@@ -249,13 +270,27 @@ type Search {
   clues: List<Clue>,
   plans: Map<Worlds, Plan> = Map(),
 }
+  // The clues stand for just these statements, and a plan that's remembered is still good.
   claim every clue in @clues { @statements.has(clue.statement) }
-  claim every known, plan in @plans { plan.tactic.suits(@clues, known) }
+  claim every statement in @statements {
+    any clue in @clues { clue.statement == statement }
+  }
+  claim every known, plan in @plans { plan.suits(@clues, known) }
 
-spec fn Tactic.suits(self, clues: [Clue], known: Worlds) -> Bool {
-  match self {
-    :use_clue(clue) => clues.has(clue)
-    :suppose(fact) => not known.agree_on(fact) and not known.agree_on(fact.opposite())
+// None of these assignments fits all of the statements.
+spec fn rules_out(statements: [Statement], known: Worlds) -> Bool {
+  every world: Assignment {
+    if known.has(world) {
+      any statement in statements { not statement.allows(world) }
+    }
+  }
+}
+
+// The tactic can be used here. The limit on the length shows that adding lengths can't overflow.
+spec fn Plan.suits(self, clues: [Clue], known: Worlds) -> Bool {
+  1 <= @length <= 3 * known.count() - 2 and match @tactic {
+    :use_clue(clue) => clues.has(clue) and clue.read(known) != :nothing_new
+    :suppose(fact) => known.is_open(fact.seat)
   }
 }
 
@@ -276,16 +311,22 @@ fn Search.new(statements: [Statement]) -> Search {
 // A step that finds one of the pending facts, or none if there are none.
 fn Search.easiest_step(edit self, known: Worlds, pending: [Fact]) -> Step? {
   proved require known.is_list_of_facts()
-  proved require every fact in pending { not known.agree_on(fact) }
+  proved require every fact in pending {
+    known.is_open(fact.seat) and rules_out(@statements, known.assuming(fact.opposite()))
+  }
 
   claim @statements == old @statements and @clues == old @clues
   claim match result {
-    some(step) => follows(step, @statements, known.facts())
+    some(step) => follows(step, @statements, known.facts()) and step.gets_further(known)
     none => pending.is_empty()
   }
 
   for clue in @clues {
     if clue.step(known) is some(step) { return step }
+  }
+
+  prove every fact in pending { known.assuming(fact.opposite()).is_list_of_facts() } by {
+    worlds.splitting(known, fact.seat)
   }
 
   lengths = pending.map(fact => @plan(known.assuming(fact.opposite())).length)
@@ -295,7 +336,9 @@ fn Search.easiest_step(edit self, known: Worlds, pending: [Fact]) -> Step? {
 
 // Supposes a nose, and argues from it to a clash.
 fn Search.refute(edit self, known: Worlds, supposed: Fact) -> Step {
-  proved require known.is_list_of_facts() and not known.agree_on(supposed.opposite())
+  proved require known.is_list_of_facts() and known.is_open(supposed.seat)
+  proved require rules_out(@statements, known.assuming(supposed))
+  decreases (known.count(), 0)
 
   claim @statements == old @statements and @clues == old @clues
   claim follows(result, @statements, known.facts())
@@ -304,6 +347,7 @@ fn Search.refute(edit self, known: Worlds, supposed: Fact) -> Step {
 
   supposing = known.assuming(supposed)
   proof worlds.learning(known, [supposed], supposing)
+  proof worlds.splitting(known, supposed.seat)
   steps = @steps_to_clash(supposing)
   proof soundness.still_sound(
     steps,
@@ -316,13 +360,16 @@ fn Search.refute(edit self, known: Worlds, supposed: Fact) -> Step {
 }
 
 fn Search.steps_to_clash(edit self, start: Worlds) -> List<Step> {
-  proved require start.is_list_of_facts()
+  proved require start.is_list_of_facts() and rules_out(@statements, start)
+  decreases (start.count(), 1)
 
   claim @statements == old @statements and @clues == old @clues
   claim is_sound(result, @statements, start.facts()) and ends_in_clash(result)
 
   var known = start, steps = List<Step>()
   while steps.last() is not some(:clash(_, _)) {
+    decreases if ends_in_clash(steps) { 0 } else { 1 + known.count() }
+    invariant known.count() <= start.count() and rules_out(@statements, known)
     invariant every fact: Fact {
       known.agree_on(fact) == (start.agree_on(fact) or all_conclusions(steps).has(fact))
     }
@@ -341,8 +388,11 @@ fn Search.steps_to_clash(edit self, start: Worlds) -> List<Step> {
 }
 
 fn Search.plan(edit self, known: Worlds) -> Plan {
+  proved require known.is_list_of_facts() and rules_out(@statements, known)
+  decreases known.count()
+
   claim @statements == old @statements and @clues == old @clues
-  claim result.tactic.suits(@clues, known)
+  claim result.suits(@clues, known)
 
   if @plans.get(known) is some(plan) { return plan }
   if @clues.first_where(clue => clue.read(known) == :clashes) is some(clue) {
@@ -352,23 +402,29 @@ fn Search.plan(edit self, known: Worlds) -> Plan {
   var options = List<Plan>()
   for clue in copy @clues {
     if clue.read(known) is :narrows_to(narrowed) {
+      proof worlds.a_part_is_smaller(known, narrowed)
       options.push(Plan { tactic: :use_clue(clue), length: 1 + @plan(narrowed).length })
     }
   }
 
   for seat in 0..seat_count {
-    invariant every option in options { option.tactic.suits(@clues, known) }
+    invariant every option in options { option.suits(@clues, known) }
+    invariant not options.is_empty() or every earlier in 0..seat { not known.is_open(earlier) }
 
     if known.agreed_nose(seat) is not none { continue }
 
     // A supposition takes a sentence to make and one to withdraw. The shorter case is the one
     // that's supposed, to keep the argument shallow.
-    cases = Nose.all.map(nose => Fact { seat, nose })
-    lengths = cases.map(fact => @plan(known.assuming(fact)).length)
-    supposed = if lengths[0] <= lengths[1] { cases[0] } else { cases[1] }
-    options.push(Plan { tactic: :suppose(supposed), length: 2 + lengths.sum() })
+    honest = Fact { seat, nose: :honest }
+    lying = honest.opposite()
+    proof worlds.splitting(known, seat)
+    if_honest = @plan(known.assuming(honest)).length
+    if_lying = @plan(known.assuming(lying)).length
+    supposed = if if_honest <= if_lying { honest } else { lying }
+    options.push(Plan { tactic: :suppose(supposed), length: 2 + if_honest + if_lying })
   }
 
+  proof if options.is_empty() { worlds.only_one_is_left(known) }
   best = options.min_by(plan => plan.length) else panic("no consistent assignment is left here")
   @plans[known] = best
   best

@@ -17,6 +17,20 @@ pub spec fn Worlds.agree_on(self, fact: Fact) -> Bool {
   }
 }
 
+pub spec fn Worlds.is_open(self, seat: Seat) -> Bool {
+  not @agree_on(Fact { seat, nose: :honest }) and not @agree_on(Fact { seat, nose: :lying })
+}
+
+// A search ends because each of its steps makes this smaller.
+pub spec fn Worlds.count(self) -> Int {
+  opaque
+
+  claim 0 <= result <= assignment_count
+  claim (result == 0) == every world: Assignment { not @has(world) }
+
+  range_list(0, assignment_count).count(world => @has(world))
+}
+
 // These are all the assignments that fit some list of facts, and there's at least one.
 pub spec fn Worlds.is_list_of_facts(self) -> Bool {
   opaque
@@ -157,4 +171,62 @@ pub proof fn rebuilt_from_facts(worlds: Worlds) {
   require worlds.is_list_of_facts()
 
   claim given(worlds.facts()) == worlds
+}
+
+pub proof fn counts_add_up(whole: Worlds, part: Worlds, rest: Worlds) {
+  require every world: Assignment {
+    whole.has(world) == (part.has(world) or rest.has(world))
+      and not (part.has(world) and rest.has(world))
+  }
+
+  claim whole.count() == part.count() + rest.count()
+}
+
+pub proof fn a_part_is_smaller(whole: Worlds, part: Worlds) {
+  require part.is_within(whole) and part != whole
+
+  claim part.count() < whole.count()
+
+  counts_add_up(whole, part, Worlds { bits: whole.bits & ~part.bits })
+}
+
+// An open nose splits the assignments into two cases.
+pub proof fn splitting(known: Worlds, seat: Seat) {
+  require known.is_list_of_facts() and known.is_open(seat)
+
+  spec if_honest = known.assuming(Fact { seat, nose: :honest })
+  spec if_lying = known.assuming(Fact { seat, nose: :lying })
+  claim if_honest.is_list_of_facts() and if_lying.is_list_of_facts()
+  claim if_honest.count() > 0 and if_lying.count() > 0
+  claim known.count() == if_honest.count() + if_lying.count()
+
+  learning(known, [Fact { seat, nose: :honest }], if_honest)
+  learning(known, [Fact { seat, nose: :lying }], if_lying)
+  counts_add_up(known, if_honest, if_lying)
+}
+
+// Two assignments that give every puppet the same nose are the same.
+pub proof fn only_one_is_left(known: Worlds) {
+  require every seat in 0..seat_count { not known.is_open(seat) }
+
+  claim every one: Assignment, other: Assignment {
+    if known.has(one) and known.has(other) { one == other }
+  }
+}
+
+// To keep only what some assignments agree about loses none of them, and nothing that was known.
+pub proof fn summing_up(left: Worlds, known: Worlds) {
+  require not left.is_empty() and left.is_within(known)
+
+  spec summary = given(left.facts())
+  claim left.is_within(summary) and summary.is_list_of_facts()
+  claim if known.is_list_of_facts() { summary.is_within(known) }
+
+  prove every world: Assignment {
+    if left.has(world) { all_hold(left.facts(), world) }
+  }
+
+  prove every fact: Fact {
+    if known.agree_on(fact) { summary.agree_on(fact) }
+  }
 }
