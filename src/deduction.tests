@@ -1,7 +1,9 @@
 import ./cards { Card }
 import ./conflicts
 import ./helpers { ada, bo, cy, says, stage_with }
+import ./narration
 import ./puppets { Seat, assignment_count, nose_of }
+import ./reader { read_argument }
 
 fn honest(seat: Seat) -> Fact { Fact { seat, nose: :honest } }
 
@@ -52,6 +54,7 @@ test "every forced nose and every refusal has a sound argument" (offers: List<(S
     if stage.add(statement) {
       steps = explain_forced(stage, known)
       expect not check(steps, stage.statements, edit known)
+      expect read_argument(narration.narrate(steps)) == steps
       argument.append(steps)
       for seat in 0..seat_count {
         expect known.first_where(fact => fact.seat == seat)?.nose == stage.verdict(seat)
@@ -59,7 +62,9 @@ test "every forced nose and every refusal has a sound argument" (offers: List<(S
     } else {
       culprits = conflicts.culprits(stage.statements + [statement])
       var nothing = List<Fact>()
-      expect check(explain_conflict(culprits), culprits, edit nothing)
+      steps = explain_conflict(culprits)
+      expect check(steps, culprits, edit nothing)
+      expect read_argument(narration.narrate(steps)) == steps
     }
   }
 
@@ -69,6 +74,34 @@ test "every forced nose and every refusal has a sound argument" (offers: List<(S
     steps = steps_behind(argument, fact, proof_only(stage.statements))
     expect not check(steps, stage.statements, edit found)
     expect found.has(fact)
+  }
+}
+
+// Each way of knowing some noses and not the others.
+fn all_states_of_knowledge() -> List<Worlds> {
+  var states: List<Worlds> = [worlds.all]
+  for seat in 0..seat_count {
+    states =
+      states.flat_map(known => [known, known.assuming(honest(seat)), known.assuming(lying(seat))])
+  }
+
+  states
+}
+
+test "each step that any card can ever give says in English just what it means" {
+  card = each(Card.all)
+  states = all_states_of_knowledge()
+  expect states.size == 729
+  for speaker in 0..seat_count {
+    if not card.fits(speaker) { continue }
+    clue = Search.new([says(speaker, card)]).clues[0]
+    var steps = List<Step>()
+    for known in states {
+      if clue.step(known) is some(step) { steps.push_unique(step) }
+    }
+
+    expect not steps.is_empty()
+    for step in steps { expect read_argument(narration.narrate([step])) == [step] }
   }
 }
 

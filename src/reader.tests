@@ -1,0 +1,162 @@
+// Reads an explanation as a doubting player would. It shares no code with narration.stet.
+import ./cards { Card, Statement }
+import ./deduction { Step }
+import ./puppets { Assignment, Fact, Nose, Seat, assignment_count, nose_of }
+
+pub const names: List<Text> = ["Ada", "Bo", "Cy", "Dot", "Eli", "Fay"]
+
+// The steps that these lines spell out. The test fails if one has a false remark along the way.
+pub fn read_argument(lines: [Text]) -> List<Step> {
+  var bullets = List<Text>()
+  for line in lines {
+    if line.trim().starts_with("- ") {
+      bullets.push(line)
+    } else {
+      bullets[bullets.size - 1].add(" {line.trim()}")
+    }
+  }
+
+  read_bullets(bullets, "  - ")
+}
+
+fn read_bullets(bullets: [Text], margin: Str) -> List<Step> {
+  var steps = List<Step>(), at = 0
+  while at < bullets.size {
+    text = bullets[at].strip_prefix(margin) else panic("wrongly indented: {bullets[at]}")
+    at += 1
+    if blanks(text, "Suppose _.") is some([clause]) {
+      [supposed] = read_clause(clause) else panic("one nose is supposed at a time")
+      size = bullets[at..].find_where(line => line.starts_with(margin)) else panic("left supposed")
+      steps.push(:refute(supposed, read_bullets(bullets[at..at + size], "    {margin}")))
+      some([ending]) = blanks(bullets[at + size], "{margin}That's impossible, so _.") else {
+        panic("not withdrawn: {text}")
+      }
+
+      expect read_clause(ending) == [supposed.opposite()]
+      at += size + 1
+    } else {
+      steps.push(read_step(without_list_commas(text)))
+    }
+  }
+
+  steps
+}
+
+fn read_step(text: Str) -> Step {
+  either_way = `If _ is honest, "_" is true, and if not, it's false. Either way,`
+  if blanks(text, "{either_way} as _, _.") is some([name, words, given, found]) {
+    return :infer(quote(seat_of(name), words), read_clause(given), read_clause(found))
+  }
+
+  if blanks(text, "{either_way} _.") is some([name, words, found]) {
+    return :infer(quote(seat_of(name), words), [], read_clause(found))
+  }
+
+  if blanks(text, `_, so "_" is _. So _.`) is some([own, words, truth, found]) {
+    return :infer(judged_by_nose(own, words, truth), read_clause(own), read_clause(found))
+  }
+
+  if blanks(text, `_, so "_" is _. As _, _.`) is some([own, words, truth, others, found]) {
+    given = read_clause("{own} and {others}")
+    return :infer(judged_by_nose(own, words, truth), given, read_clause(found))
+  }
+
+  if blanks(text, `_, so _'s "_" is _. So _.`) is some([given, name, words, truth, found]) {
+    statement = quote(seat_of(name), words)
+    expect_truth(statement, read_clause(given), truth)
+    return :infer(statement, read_clause(given), read_clause(found))
+  }
+
+  has_to_be = `_, so "_" has to be _. But`
+  if blanks(text, "{has_to_be} _, so it's _.") is some([own, words, owed, others, truth]) {
+    statement = judged_by_nose(own, words, owed)
+    given = read_clause("{own} and {others}")
+    expect_truth(statement, given, truth)
+    return :clash(statement, given)
+  }
+
+  if blanks(text, "{has_to_be} _'s own nose makes it _.") is some([own, words, owed, name, truth]) {
+    statement = judged_by_nose(own, words, owed)
+    expect seat_of(name) == statement.speaker
+    expect_truth(statement, read_clause(own), truth)
+    return :clash(statement, read_clause(own))
+  }
+
+  (given, rest) = if text.cut_text(", so ") is (reason, some(rest)) {
+    (read_clause(reason), rest)
+  } else {
+    (List<Fact>(), text)
+  }
+
+  no_nose = `_'s "_" is false if _ is honest, and true if _ lies. Neither nose fits.`
+  some([name, words, second, third]) = blanks(rest, no_nose) else panic("can't read: {text}")
+  expect second == name and third == name
+  :clash(quote(seat_of(name), words), given)
+}
+
+// The statement in a remark such as `Bo lies, so "…" is false`.
+fn judged_by_nose(clause: Str, words: Str, truth: Str) -> Statement {
+  [own] = read_clause(clause) else panic("more than a speaker: {clause}")
+  expect truth == if own.nose == :honest { "true" } else { "false" }
+  quote(own.seat, words)
+}
+
+fn expect_truth(statement: Statement, given: [Fact], truth: Str) {
+  for assignment in 0..assignment_count {
+    if fits(given, assignment) { expect "{statement.is_true(assignment)}" == truth }
+  }
+}
+
+pub fn fits(facts: [Fact], assignment: Assignment) -> Bool {
+  facts.all(fact => nose_of(assignment, fact.seat) == fact.nose)
+}
+
+// The noses in words such as "Cy and Dot are honest and Bo lies", from left to right.
+pub fn read_clause(clause: Str) -> List<Fact> {
+  var facts = List<Fact>(), seats = List<Seat>()
+  for word in clause.replace(",", "").words() {
+    match word {
+      "and" | "while" => {}
+      "is" | "are" => expect (word == "is") == (seats.size == 1)
+      "honest" | "lies" | "lie" => {
+        expect not seats.is_empty() and (word == "honest" or (word == "lies") == (seats.size == 1))
+        nose: Nose = if word == "honest" { :honest } else { :lying }
+        for seat in seats { facts.push(Fact { seat, nose }) }
+        seats.clear()
+      }
+      else => seats.push(seat_of(word))
+    }
+  }
+
+  expect seats.is_empty() and not facts.is_empty()
+  facts.sorted_by(fact => fact.seat)
+}
+
+// Leaves only the commas that come between clauses.
+fn without_list_commas(text: Str) -> Text {
+  var plain = text.replace(", while ", " and ")
+  for name in names { plain = plain.replace("{name}, ", "{name} and ") }
+  plain
+}
+
+pub fn seat_of(name: Str) -> Seat { names.find(name) else panic("no such puppet: {name}") }
+
+pub fn quote(speaker: Seat, words: Str) -> Statement {
+  card = Card.all.first_where(card => card.words == words) else panic("no such card: {words}")
+  Statement { speaker, card }
+}
+
+// What the text has in place of each _ in the form, or none if it has some other form.
+pub fn blanks(text: Str, form: Str) -> List<Text>? {
+  pieces = form.split('_').list()
+  var rest = try (try text.strip_prefix(pieces[0])).strip_suffix(pieces[pieces.size - 1])
+  var found = List<Text>()
+  for piece in pieces[1..pieces.size - 1] {
+    (blank, after) = rest.cut_text(piece)
+    rest = try after
+    found.push(blank)
+  }
+
+  found.push(rest)
+  found
+}
