@@ -2,49 +2,12 @@ import ./cards { Card }
 import ./conflicts
 import ./helpers { ada, bo, cy, says, stage_with }
 import ./narration
-import ./puppets { Seat, assignment_count, nose_of }
-import ./reader { read_argument }
+import ./puppets { Seat }
+import ./reader { check, read_argument }
 
 fn honest(seat: Seat) -> Fact { Fact { seat, nose: :honest } }
 
 fn lying(seat: Seat) -> Fact { Fact { seat, nose: :lying } }
-
-// Checks an argument by brute force, and adds what it finds to `known`. Returns whether it ends in
-// a clash.
-fn check(steps: [Step], statements: [Statement], edit known: List<Fact>) -> Bool {
-  for at, step in steps {
-    match step {
-      :infer(statement, given, found) => {
-        expect statements.has(statement) and given.all(fact => known.has(fact))
-        expect not found.is_empty()
-        for fact in found {
-          expect not can_say(statement, given + [fact.opposite()])
-          expect not known.any(other => other.seat == fact.seat)
-          known.push(fact)
-        }
-      }
-      :clash(statement, given) => {
-        expect statements.has(statement) and given.all(fact => known.has(fact))
-        expect not can_say(statement, given) and at == steps.size - 1
-        return true
-      }
-      :refute(supposed, inner) => {
-        expect not known.any(other => other.seat == supposed.seat)
-        var supposing = known + [supposed]
-        expect check(inner, statements, edit supposing)
-        known.push(supposed.opposite())
-      }
-    }
-  }
-
-  false
-}
-
-fn can_say(statement: Statement, facts: [Fact]) -> Bool {
-  any assignment in 0..assignment_count {
-    statement.allows(assignment) and facts.all(fact => nose_of(assignment, fact.seat) == fact.nose)
-  }
-}
 
 test "every forced nose and every refusal has a sound argument" (offers: List<(Seat, Card)>) {
   var stage = Stage.new(), known = List<Fact>(), argument = List<Step>()

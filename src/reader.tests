@@ -5,6 +5,41 @@ import ./puppets { Assignment, Fact, Nose, Seat, assignment_count, nose_of }
 
 pub const names: List<Text> = ["Ada", "Bo", "Cy", "Dot", "Eli", "Fay"]
 
+// Checks an argument by brute force, and adds what it finds to `known`. Returns whether it ends in
+// a clash.
+pub fn check(steps: [Step], statements: [Statement], edit known: List<Fact>) -> Bool {
+  for at, step in steps {
+    match step {
+      :infer(statement, given, found) => {
+        expect statements.has(statement) and given.all(fact => known.has(fact))
+        expect not found.is_empty()
+        for fact in found {
+          expect not can_say(statement, given + [fact.opposite()])
+          expect not known.any(other => other.seat == fact.seat)
+          known.push(fact)
+        }
+      }
+      :clash(statement, given) => {
+        expect statements.has(statement) and given.all(fact => known.has(fact))
+        expect not can_say(statement, given) and at == steps.size - 1
+        return true
+      }
+      :refute(supposed, inner) => {
+        expect not known.any(other => other.seat == supposed.seat)
+        var supposing = known + [supposed]
+        expect check(inner, statements, edit supposing)
+        known.push(supposed.opposite())
+      }
+    }
+  }
+
+  false
+}
+
+fn can_say(statement: Statement, facts: [Fact]) -> Bool {
+  any assignment in 0..assignment_count { statement.allows(assignment) and fits(facts, assignment) }
+}
+
 // The steps that these lines spell out. The test fails if one has a false remark along the way.
 pub fn read_argument(lines: [Text]) -> List<Step> {
   var bullets = List<Text>()
