@@ -48,3 +48,9 @@ test "a deal has eight different cards, and a seed repeats it" (seed: Int) {
   expect Set.of(deal.red[..] + deal.blue).size == 8
   expect Deal.shuffled(seed) == deal
 }
+
+test "any of the twenty cards can be dealt to either side" {
+  troupe = each(Troupe.all)
+  hands = List.filled_by(100, seed => Deal.shuffled(seed).hand(troupe))
+  expect Set.of(hands.flat_map(hand => copy hand[..])).size == 20
+}

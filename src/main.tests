@@ -1,5 +1,7 @@
 // These tests run the real main on a simulated machine.
 import server/scenarios { becomes_true, run_command, start_command }
+import ./act { Act, Deal }
+import ./puppets { name_of }
 
 fn with_game(scene: fn()) { scenarios.run(main, autostart: false, scene) }
 
@@ -28,6 +30,45 @@ test "the computer plays unless two people do, and a seed repeats its moves" wit
     game = run_command("--seed 3", input: "1 c\n")
     expect game.stdout.contains("Blue (the computer)") and game.stdout.contains("\nBlue gives ")
     expect run_command("--seed 3 --level normal", input: "1 c\n") == game
+  })
+}
+
+// How the game would announce this level's answer to "1 c".
+fn first_answer(seed: Int, level: Level) -> Text {
+  deal = Deal.shuffled(seed)
+  match rival.choose(Act.new(deal).after(:give(deal.red[0], 2)), level, seed) {
+    :give(card, seat) => "\nBlue gives {name_of(seat)} \"{card.words}.\"\n"
+    :burn(card) => "\nBlue burns \"{card.words}.\"\n"
+  }
+}
+
+test "the computer plays at the level that's asked for, or else at normal" with scenarios {
+  seed = 17  // Each level answers differently on this deal.
+  expect Set.of(Level.all.map(level => first_answer(seed, level))).size == Level.all.size
+  with_game(() => {
+    for level in Level.all {
+      game = run_command("--seed {seed} --level {level.name}", input: "1 c\n")
+      expect game.stdout.contains(first_answer(seed, level))
+    }
+
+    expect run_command("--seed {seed}", input: "1 c\n").stdout.contains(first_answer(seed, :normal))
+  })
+}
+
+test "two people play without the computer" with scenarios {
+  with_game(() => {
+    game = run_command("--seed 3 --two-players", input: "1 c\nquit\n2 a\n")
+    expect game.stdout.contains("Red (Player One) leads against Blue (Player Two).")
+    expect game.stdout.ends_with(
+      "Your move, Blue?\nThe curtain falls early. To play this deal again, use --seed 3.\n"
+    )
+  })
+}
+
+test "games with no seed have different deals" with scenarios {
+  with_game(() => {
+    games = List.filled_by(3, _ => run_command("").stdout.cut_text("The curtain").0.lower_ascii())
+    expect Set.of(games).size == 3
   })
 }
 

@@ -12,6 +12,8 @@ fn plain_lead(act: Act, move: Move, turns: Int) -> Int {
   -(legal_moves(after).map(reply => plain_lead(after, reply, turns - 1)).max() else panic("stuck"))
 }
 
+expect [Level.easy, :normal, :hard, :perfect].map(level => level.turns_ahead) == [1, 2, 4, 8]
+
 test "its move is as good as a plain search's" {
   var rng = random.new(1)
   for seed in 0..25 {

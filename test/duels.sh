@@ -35,3 +35,9 @@ diff first out
 { head -c 20000000 /dev/zero | tr '\0' x; printf '\n\377\376\n'; cat moves; } | "$PROGRAM" --seed 1 > out
 [ "$(grep -c "^I didn't follow that" out)" = 2 ]
 expect_line '^The curtain falls(, and the duel goes to| on a draw)'
+
+# Input that can't be read, such as a folder, is reported.
+status=0
+"$PROGRAM" --seed 1 < . > out 2> errors || status=$?
+[ "$status" = 1 ]
+grep -q '^puppets: ' errors
