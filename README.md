@@ -52,23 +52,46 @@ same deal. The higher total wins.
 | `stage`, `help`, `quit` | see the stage again, read the rules, or leave |
 
 ## What's proved
+The referee:
 - A puppet is called honest or lying exactly when every consistent assignment agrees, and no
   assignment is left untried.
 - A card that you hold, given on your turn to a puppet with the neighbors it names, is refused
-  exactly when it would leave no consistent assignment. A refused move changes nothing.
-- The statements blamed for a refusal come from the stage and the refused card. They conflict, and
-  wouldn't with any one of them left out.
+  exactly when it would leave no consistent assignment, and then as a contradiction. Any other
+  refusal names a rule that the move really breaks. A refused move changes nothing.
+- The statements blamed for a refusal are the refused card and some from the stage. They conflict,
+  and wouldn't with any one of them left out.
+- A turn uses up the card that was played, and every other card stays in the hand that held it.
 - A side's points in an act are its puppets that must be honest, plus the rival's that must be
   lying. No move lowers them.
 - An act is over exactly when every nose is decided or the cards have run out. Until then, whoever
-  is to move has a legal move, and each turn uses up the card that was played.
-- The second act starts from the same deal with the sides swapped, and nobody's total changes.
+  is to move has a legal move.
+
+The duel:
+- It accepts and refuses moves just as the act does, with the same effect, and has at most sixteen
+  turns. Any move that the computer picks is legal.
+- The second act starts from the same deal with the sides swapped. If both are played alike, it's a
+  draw.
+- A player's total is their points in both acts, and never falls. The higher total is the winner,
+  and equal totals have none.
+
+The explanations ([src/soundness.stet](src/soundness.stet) says what "sound" means):
+- At every turn, the game holds a sound argument for all the noses that are forced, and for no
+  others. Each step follows from one statement on the stage and from noses that were found or
+  supposed before it, and each supposition ends in a clash.
+- The part of it that's picked out for `why` is sound by itself, and reaches the nose in question.
+- Each contradiction has a sound argument from the blamed statements to a clash.
+- The search for these arguments always ends with one, unless it runs out of stack or memory.
+
+The proofs take each card's meaning as given, and stop before any text is read or written. They
+don't show that the rest of the program never crashes.
 
 ## What's only tested
-- That each card means what its words say. The proofs take that as given, and a test checks every
-  card in every seat against all 64 assignments.
-- The explanations. On generated games, every forced nose and refusal has one, and each step is
-  checked by brute force. Their English is tested by examples.
-- Dealing, reading commands, drawing the stage, adding up the two acts and naming the winner.
-- The computer's choice of move, against a plain search, and that `perfect` doesn't lose. Its moves
-  go through the same referee as yours at run time.
+- That each card means what its words say. A test checks every card in every seat against all 64
+  assignments.
+- The English of the explanations. Each step that any card can give, in any seat and whatever is
+  known, is read back from its sentences, and has to say the same. Suppositions are read back in
+  generated games. That explanations are short is only tested by examples.
+- That the screen shows what the referee decided. In generated duels, a spectator with its own tally
+  checks the noses, statements, hands, names, points, refusals, explanations and result.
+- Dealing, reading commands, the options and the exit codes.
+- How well the computer plays, against a plain search, and that `perfect` doesn't lose.
