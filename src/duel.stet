@@ -39,6 +39,14 @@ pub fn Duel.is_at_interval(self) -> Bool { @act.is_over() and @first_act is none
 
 pub fn Duel.is_over(self) -> Bool { @act.is_over() and @first_act is not none }
 
+// A duel is never cut short or left stuck: the end of the first act brings the interval, and only
+// the end of the second ends the duel.
+pub proof fn both_acts_are_played_out(duel: Duel) {
+  claim duel.act.is_over() == (duel.is_at_interval() or duel.is_over())
+  claim if duel.is_at_interval() { duel.first_act is none }
+  claim if duel.is_over() { duel.first_act is some(first) and first.is_over() }
+}
+
 // The most that can still happen: a turn for each card, and the change of sides.
 spec fn Duel.turns_left(self) -> Int {
   claim result >= 0
