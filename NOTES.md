@@ -9,6 +9,11 @@ SPEC.md is a short brief. These are the largest things that it leaves open, and 
 - **Do the ends of the row meet?** No. A card that speaks of a missing neighbor can't go there.
 - **How long is a duel?** Two acts on one deal, with the sides swapped, so that luck cancels out.
 - **Who is the rival?** The computer, or a second person at the same keyboard. Hands are face up.
+- **How short must an explanation be?** There's no limit. Most take a few lines, but they reason one
+  nose at a time, so cards that count liars can take 80. To see one, run `--seed 27 --two-players`
+  and type `2 a`, `1 a` and `3 a`. The alternative is a new kind of step that reasons about counts.
+- **Which conflict does a refusal show, if there are several?** It leaves out the oldest statements
+  that it can, so a smaller conflict may exist. The alternative is to show the smallest.
 
 ## Rules that must always hold
 1. A puppet is called honest or lying when every consistent assignment agrees, and only then.
@@ -30,8 +35,8 @@ SPEC.md is a short brief. These are the largest things that it leaves open, and 
 - Against the computer, the person is Red in the first act. The levels look 1, 2, 4 and 8 turns
   ahead, so the best result against `perfect` is a draw. The default is `normal`.
 - Equal totals are a draw.
-- The same seed, level and moves give the same game. The seed is printed at the end.
-- A refusal shows one conflict, even if there are several, and it may not be the smallest.
+- The same seed, level and moves give the same game. The seed is printed at the end, or on `quit`,
+  but not after Ctrl-C.
 - Commands ignore case, and any beginning of a puppet's name will do. A mistake costs no turn.
 - The end of the input is the same as `quit`, and exits with 0. A wrong option exits with 2, and
   input that can't be read with 1.

@@ -33,7 +33,8 @@ With `--seed 12`, typing `3 Cy` and then `2 Bo` includes this:
 ## How to play
 Red and Blue own alternate puppets, and have four cards each, face up. Red leads. On your turn, give
 a card to any puppet, even one that already has some. All that an honest puppet says is true, and
-all that a liar says is false. Left and right are as you see them.
+all that a liar says is false. Left and right are as you see them. The ends of the row don't meet,
+so Ada can't take a card that speaks of her left, nor Fay one that speaks of her right.
 
 You get a point for each of your puppets that must be honest, and each of your rival's that must be
 lying. A card that would leave no consistent assignment is refused, and you try again. If no puppet
@@ -69,8 +70,8 @@ The referee:
 The duel:
 - It accepts and refuses moves just as the act does, with the same effect, and has at most sixteen
   turns. Any move that the computer picks is legal.
-- The second act starts from the same deal with the sides swapped. If both are played alike, it's a
-  draw.
+- It ends only when both acts have been played out. The second starts from the same deal with the
+  sides swapped. If both are played alike, it's a draw.
 - A player's total is their points in both acts, and never falls. The higher total is the winner,
   and equal totals have none.
 
@@ -82,16 +83,20 @@ The explanations ([src/soundness.stet](src/soundness.stet) says what "sound" mea
 - Each contradiction has a sound argument from the blamed statements to a clash.
 - The search for these arguments always ends with one, unless it runs out of stack or memory.
 
-The proofs take each card's meaning as given, and stop before any text is read or written. They
-don't show that the rest of the program never crashes.
+The proofs take as given which puppets each card fits, and which assignments it allows. They stop
+before any text is read or written, and don't show that the rest of the program never crashes.
 
 ## What's only tested
-- That each card means what its words say. A test checks every card in every seat against all 64
-  assignments.
+- That each card means what its words say, fits just the puppets with the neighbors it names, and is
+  true from an honest puppet and false from a liar. A test checks every card in every seat against
+  all 64 assignments.
 - The English of the explanations. Each step that any card can give, in any seat and whatever is
   known, is read back from its sentences, and has to say the same. Suppositions are read back in
-  generated games. That explanations are short is only tested by examples.
+  generated games. That an explanation leaves out what it doesn't need is only tested by examples,
+  and nothing limits its length.
 - That the screen shows what the referee decided. In generated duels, a spectator with its own tally
-  checks the noses, statements, hands, names, points, refusals, explanations and result.
+  checks the noses, statements, hands, names, points, refusals, explanations and result, and that
+  the computer takes its own turns and no others.
 - Dealing, reading commands, the options and the exit codes.
-- How well the computer plays, against a plain search, and that `perfect` doesn't lose.
+- How well the computer plays. At each level, its choice on every turn of twenty deals is compared
+  with a plain search's. That `perfect` doesn't lose is also tried in whole duels.
