@@ -165,3 +165,13 @@ test "in any duel, the noses that were explained are the ones that are forced" (
 
   expect session.is_finished()
 }
+
+test "the opening screen and the help both say that the ends of the row don't meet" {
+  rule = "The ends of the row don't meet, so Ada can't take a card that speaks of her left, "
+    + "nor Fay one that speaks of her right."
+  var session = Session.new(27, none)
+  expect session.take_output().join(" ").contains(rule)
+  expect session.reply_to("help").join(" ").contains(rule)
+  expect session.reply_to("1 a")
+    == ["That card speaks of a neighbor that this puppet doesn't have.", "Your move, Red?"]
+}
