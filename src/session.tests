@@ -1,4 +1,6 @@
 import random
+import ./cards { Card }
+import ./helpers { sample_deal }
 import ./puppets { seat_count }
 
 // This seed deals Red:                    and Blue:
@@ -174,4 +176,32 @@ test "the opening screen and the help both say that the ends of the row don't me
   expect session.reply_to("help").join(" ").contains(rule)
   expect session.reply_to("1 a")
     == ["That card speaks of a neighbor that this puppet doesn't have.", "Your move, Red?"]
+}
+
+// Whether the printed rules keep a card from a puppet, going by their words and the card's alone.
+fn is_forbidden_by(printed: Str, seat: Seat, card: Card) -> Bool {
+  ["left", "right"].any(side => {
+    (card.words.contains(side) or card.words.contains("neighbors"))
+      and ["can't take a card", "one"].any(phrase => {
+        printed.contains("{name_of(seat)} {phrase} that speaks of her {side}")
+      })
+  })
+}
+
+test "a card is only refused for a reason that the rules on the screen give" {
+  card = each(Card.all)
+  deal = Deal { ..sample_deal, red: [card; 4] }
+  for seat in 0..seat_count {
+    var session = Session.new(sample_seed, none)
+    opening_screen = session.take_output().join(" ")
+    help = session.reply_to("help").join(" ")
+    session = Session { seed: sample_seed, computer: none, duel: Duel.new(deal) }
+    reply = session.reply_to("1 {name_of(seat)}")
+    is_taken = reply[1].starts_with("Red gives")
+    is_contradiction = reply[1].starts_with("Refused! No assignment")
+    for printed in [opening_screen, help] {
+      expect printed.contains("a contradiction is refused")
+      expect is_forbidden_by(printed, seat, card) == not (is_taken or is_contradiction)
+    }
+  }
 }
