@@ -18,9 +18,12 @@ const rules = """
   You get a point for each of your puppets that must be honest, and for each
   of your rival's that must be lying. Undecided puppets score for nobody.
 
-  Any puppet can take a card, or several, but a contradiction is refused.
-  Left and right are as you see them. An act ends when the noses are all
-  decided or the cards run out. Then you change sides and replay the deal.
+  A puppet can hold several cards, but a contradiction is refused. Left and
+  right are as you see them. The ends of the row don't meet, so Ada can't
+  take a card that speaks of her left, nor Fay one that speaks of her right.
+
+  An act ends when the noses are all decided or the cards run out. Then you
+  change sides and replay the deal.
   """
 
 const command_list = """
