@@ -1,28 +1,18 @@
 # Notes
 
 ## Open questions
-SPEC.md is a short brief. These are the largest things that it leaves open, and what was chosen.
-
-- **Does a refused card cost the turn?** No. The player keeps the card and the turn.
-- **What use is "My own nose will grow"?** It's a paradox, so every puppet refuses it. A card that
-  no puppet can take may be burned in place of a move, and that's the only way to pass.
-- **Do the ends of the row meet?** No. A card that speaks of a missing neighbor can't go there.
-- **How long is a duel?** Two acts on one deal, with the sides swapped, so that luck cancels out.
-- **Who is the rival?** The computer, or a second person at the same keyboard. Hands are face up.
-- **How short must an explanation be?** There's no limit. Most take a few lines, but they reason one
-  nose at a time, so cards that count liars can take 80. To see one, run `--seed 27 --two-players`
-  and type `2 a`, `1 a` and `3 a`. The alternative is a new kind of step that reasons about counts.
-- **Which conflict does a refusal show, if there are several?** It leaves out the oldest statements
-  that it can, so a smaller conflict may exist. The alternative is to show the smallest.
+None.
 
 ## Rules that must always hold
 1. A puppet is called honest or lying when every consistent assignment agrees, and only then.
 2. A card that would leave no consistent assignment is refused, and a refusal changes nothing. No
    card is called a contradiction unless it is one.
-3. The statements shown with a refusal really conflict, and each of them is needed.
+3. The statements shown with a refusal really conflict, and no smaller set of the stage's statements
+   and the refused card does.
 4. I score for my puppets that must be honest and the rival's that must be lying. Undecided puppets
    score for nobody, and a point that I've won is never taken back.
-5. Every forced nose is explained, and each step of an explanation follows from the ones before.
+5. Every forced nose and every refusal is explained. Each step, counting or not, follows from the
+   statements that it quotes and the noses found or supposed before it.
 6. I'm never stuck without a move, and every duel ends.
 7. Neither player gets the better deal.
 
@@ -32,11 +22,22 @@ SPEC.md is a short brief. These are the largest things that it leaves open, and 
 - "Us" on a card means all six puppets, including the speaker.
 - "Everyone to my left" and the like need at least one puppet on that side.
 - A card that adds nothing new is still a legal move.
+- A refusal lists its statements in the order played, with the refused card last, and its argument
+  uses no others. Of equally small conflicts, it shows the one whose oldest statement was played
+  latest. If that's shared, the next oldest decides, and so on.
+- A counting step quotes two or three counting cards whose speakers' noses are known or supposed,
+  says whose each is and whether it's true, and says how many of the six can then lie. It ends in a
+  clash, or makes all the remaining puppets honest or all of them liars, and names the noses that
+  it relies on.
+- An argument counts wherever that makes it shorter. It's measured in steps, and "Suppose" and
+  "That's impossible" are one each.
+- `why` repeats the steps that were given when the nose was found. But once two counting cards are
+  on the stage, it gives a shorter argument if there is one, which may use cards played since.
 - Against the computer, the person is Red in the first act. The levels look 1, 2, 4 and 8 turns
   ahead, so the best result against `perfect` is a draw. The default is `normal`.
 - Equal totals are a draw.
-- The same seed, level and moves give the same game. The seed is printed at the end, or on `quit`,
-  but not after Ctrl-C.
+- The same seed, level and moves give the same game. The seed is printed before the first act, and
+  again at the end or on `quit`.
 - Commands ignore case, and any beginning of a puppet's name will do. A mistake costs no turn.
 - The end of the input is the same as `quit`, and exits with 0. A wrong option exits with 2, and
   input that can't be read with 1.
