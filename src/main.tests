@@ -65,10 +65,30 @@ test "two people play without the computer" with scenarios {
   })
 }
 
+fn between(text: Str, start: Str, end: Str) -> Text {
+  (_, some(rest)) = text.cut_text(start) else panic("missing: {start}")
+  (middle, some(_)) = rest.cut_text(end) else panic("missing: {end}")
+  middle
+}
+
 test "games with no seed have different deals" with scenarios {
   with_game(() => {
-    games = List.filled_by(3, _ => run_command("").stdout.cut_text("The curtain").0.lower_ascii())
-    expect Set.of(games).size == 3
+    deals = List.filled_by(3, _ => between(run_command("").stdout, "=== Act 1", "The curtain"))
+    expect Set.of(deals).size == 3
+  })
+}
+
+test "a fresh deal gives its seed before anything is typed, and that seed repeats it"
+    with scenarios {
+  with_game(() => {
+    game = start_command("")
+    expect becomes_true(1s, () => game.stdout().ends_with("Your move, Red?\n"))
+    seed =
+      between(game.stdout(), "\nTo play this deal again, use --seed ", ".\n\n=== Act 1 of 2 ===")
+    game.type_text("quit\n")
+    expect game.wait_for_exit(1s) == 0
+    expect game.stdout().ends_with("early. To play this deal again, use --seed {seed}.\n")
+    expect run_command("--seed {seed}", input: "quit\n").stdout == game.stdout()
   })
 }
 

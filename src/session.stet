@@ -54,6 +54,8 @@ pub fn Session.new(seed: Int, computer: Level?) -> Session {
   var session = Session { seed, computer, duel: Duel.new(Deal.shuffled(seed)) }
   session.say("THE PUPPETS WHO LIE")
   session.say_help()
+  session.say("")
+  session.say(session.how_to_replay())
   session.begin_act()
   session
 }
@@ -77,7 +79,7 @@ pub fn Session.respond(edit self, line: Str) {
 
 pub fn Session.quit(edit self) {
   @has_quit = true
-  @say("The curtain falls early. To play this deal again, use --seed {@seed}.")
+  @say("The curtain falls early. {@how_to_replay()}")
 }
 
 fn Session.obey(edit self, command: Command) {
@@ -251,8 +253,10 @@ fn Session.say_result(edit self) {
     none => "The curtain falls on a draw."
   })
 
-  @say("To play this deal again, use --seed {@seed}.")
+  @say(@how_to_replay())
 }
+
+fn Session.how_to_replay(self) -> Text { "To play this deal again, use --seed {@seed}." }
 
 fn Session.say_help(edit self) {
   for paragraph in [rules, command_list] {

@@ -332,6 +332,7 @@ fn watch_duel(seed: Int, computer: Level?, type_line: fn(Tally) -> Text) -> Tall
   var session = Session.new(seed, computer), screen = Screen { lines: session.take_output() }
   var tally = Tally { seed, is_solo: computer is not none }
   screen.skip_help()
+  screen.shows(["", "To play this deal again, use --seed {seed}."])
   tally.see_act_begin(edit screen)
   loop {
     expect screen.lines == [] and session.is_finished() == tally.duel_is_over()

@@ -28,7 +28,7 @@ done
 
 # A game with no seed says which it had, and that seed repeats it.
 "$PROGRAM" < moves > first
-"$PROGRAM" --seed "$(sed -n 's/.*use --seed \(.*\)\.$/\1/p' first)" < moves > out
+"$PROGRAM" --seed "$(sed -n 's/.*use --seed \(.*\)\.$/\1/p' first | head -n 1)" < moves > out
 diff first out
 
 # A huge line, and one that isn't text, are only mistakes.
