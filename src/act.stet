@@ -166,6 +166,15 @@ pub fn Act.play(edit self, move: Move) {
       }
   }
 
+  // No smaller set of the stage's statements and the refused card is a conflict.
+  claim if fails Refusal.contradiction(culprits) {
+    move is :give(card, speaker)
+      and conflicts.no_conflict_is_under(
+        culprits.size,
+        @stage.statements + [Statement { speaker, card }],
+      )
+  }
+
   // The refused card is always among the statements that are blamed.
   claim if fails Refusal.contradiction(culprits) {
     any culprit in culprits { move == :give(culprit.card, culprit.speaker) }

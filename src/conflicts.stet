@@ -1,7 +1,8 @@
 // Finds the statements to blame for a refusal.
 import ./cards { Statement }
-import ./puppets { assignment_count }
-import ./stage { can_all_stand }
+import ./puppets { Assignment, assignment_count }
+import ./stage { can_all_stand, rules_out }
+import ./worlds { Worlds }
 
 spec fn can_stand_without(statements: [Statement], left_out: Int) -> Bool {
   any assignment in 0..assignment_count {
@@ -13,34 +14,101 @@ pub spec fn all_are_needed(statements: [Statement]) -> Bool {
   every at in 0..statements.size { can_stand_without(statements, at) }
 }
 
-// Whether the contradiction would go away without one of the statements.
-fn is_needed(statements: [Statement], left_out: Int) -> Bool {
-  claim result == can_stand_without(statements, left_out)
-
-  for assignment in 0..assignment_count {
-    if every at, statement in statements { at == left_out or statement.allows(assignment) } {
-      return true
-    }
+// Any set of these statements that's smaller than `size` can stand together.
+pub spec fn no_conflict_is_under(size: Int, statements: [Statement]) -> Bool {
+  every chosen: List<Statement> {
+    if chosen.size < size and is_among(chosen, statements) { can_all_stand(chosen) }
   }
-
-  false
 }
 
-// Narrows a contradiction down to the statements that cause it, in the order they were made.
+spec fn is_among(chosen: [Statement], statements: [Statement]) -> Bool {
+  every statement in chosen { statements.has(statement) }
+}
+
+// The fewest statements that contradict each other, in the order they were made. Of equally few, it
+// takes those whose oldest is the latest, and then whose next oldest is, and so on.
 pub fn culprits(statements: [Statement]) -> List<Statement> {
   proved require not can_all_stand(statements)
 
   claim every culprit in result { statements.has(culprit) }
   claim not can_all_stand(result)
-  claim all_are_needed(result)
+  claim no_conflict_is_under(result.size, statements)
+  claim all_are_needed(result) by { the_smallest_has_none_to_spare(result, statements) }
 
-  var suspects = copy statements, checked = 0
-  while checked < suspects.size {
-    // A statement that was needed is still needed once others have been left out.
-    invariant every at in 0..checked { can_stand_without(suspects, at) }
+  for limit in 0..statements.size {
+    invariant no_conflict_is_under(limit, statements)
 
-    if is_needed(suspects, checked) { checked += 1 } else { _ = suspects.remove(checked) }
+    if conflict_among(statements, worlds.all, limit) is some(found) { return found }
   }
 
-  suspects
+  copy statements
+}
+
+// At most `limit` of the statements, which between them allow none of the possible assignments.
+fn conflict_among(statements: [Statement], possible: Worlds, limit: Size) -> List<Statement>? {
+  claim if result is some(found) {
+    found.size <= limit and is_among(found, statements) and rules_out(found, possible)
+  }
+
+  claim if result is none { takes_more_than(limit, statements, possible) }
+
+  if possible.is_empty() { return [] }
+  if limit == 0 or statements.is_empty() { return none }
+
+  // The oldest statement is only blamed if the later ones won't do.
+  oldest = statements[0]
+  later = statements[1..]
+  if conflict_among(later, possible, limit) is some(found) { return found }
+  left = possible.intersection(worlds.matching(world => oldest.allows(world)))
+  if conflict_among(later, left, limit - 1) is some(found) { return [oldest] + found }
+  proof with_or_without_the_oldest(statements, possible, left, limit)
+  none
+}
+
+// No set of `limit` statements or fewer rules out all of the possible assignments.
+spec fn takes_more_than(limit: Int, statements: [Statement], possible: Worlds) -> Bool {
+  every chosen: List<Statement> {
+    if chosen.size <= limit and is_among(chosen, statements) { not rules_out(chosen, possible) }
+  }
+}
+
+proof fn with_or_without_the_oldest(
+  statements: [Statement],
+  possible: Worlds,
+  left: Worlds,
+  limit: Int,
+) {
+  require not statements.is_empty()
+  require every world: Assignment {
+    left.has(world) == (possible.has(world) and statements[0].allows(world))
+  }
+
+  require takes_more_than(limit, statements[1..], possible)
+  require takes_more_than(limit - 1, statements[1..], left)
+
+  claim takes_more_than(limit, statements, possible)
+
+  prove every chosen: List<Statement> {
+    if chosen.size <= limit and is_among(chosen, statements) { not rules_out(chosen, possible) }
+  } by {
+    others = chosen.filter(statement => statement != statements[0])
+    prove is_among(others, statements[1..])
+    if chosen.has(statements[0]) {
+      prove others.size < chosen.size
+      prove not rules_out(others, left)
+    } else {
+      prove is_among(chosen, statements[1..])
+    }
+  }
+}
+
+proof fn the_smallest_has_none_to_spare(conflict: [Statement], statements: [Statement]) {
+  require is_among(conflict, statements) and no_conflict_is_under(conflict.size, statements)
+
+  claim all_are_needed(conflict)
+
+  prove every at in 0..conflict.size { can_stand_without(conflict, at) } by {
+    prove is_among(conflict.without(at), statements)
+    prove can_all_stand(conflict.without(at))
+  }
 }

@@ -19,3 +19,12 @@ test "a conflict can run through a chain of statements" {
   last = says(fay, :matches_left)
   expect culprits(chain + [says(ada, :right_lies), last]) == chain + [last]
 }
+
+test "a tie goes by the oldest statement in each conflict, and not by the newest" {
+  // Each pair makes Cy a liar, and the last card makes Cy honest.
+  outer = [says(bo, :right_honest), says(bo, :trio_lies)]
+  inner = [says(dot, :left_honest), says(dot, :trio_lies)]
+  last = says(dot, :matches_left)
+  expect culprits([outer[0], inner[0], inner[1], outer[1], last]) == [inner[0], inner[1], last]
+  expect culprits([inner[0], outer[0], outer[1], inner[1], last]) == [outer[0], outer[1], last]
+}

@@ -2,7 +2,7 @@
 import ./cards { Statement }
 import ./puppets { Assignment, Fact, all_hold, seat_count }
 import ./soundness { all_conclusions, conclusions, ends_in_clash, follows, is_sound }
-import ./stage { Stage, can_all_stand, is_consistent }
+import ./stage { Stage, can_all_stand, is_consistent, rules_out }
 import ./worlds { Worlds }
 
 // Each step uses one statement, and lists just the known noses that it needs.
@@ -276,15 +276,6 @@ type Search {
     any clue in @clues { clue.statement == statement }
   }
   claim every known, plan in @plans { plan.suits(@clues, known) }
-
-// None of these assignments fits all of the statements.
-spec fn rules_out(statements: [Statement], known: Worlds) -> Bool {
-  every world: Assignment {
-    if known.has(world) {
-      any statement in statements { not statement.allows(world) }
-    }
-  }
-}
 
 // The tactic can be used here. The limit on the length shows that adding lengths can't overflow.
 spec fn Plan.suits(self, clues: [Clue], known: Worlds) -> Bool {

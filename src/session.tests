@@ -205,3 +205,29 @@ test "a card is only refused for a reason that the rules on the screen give" {
     }
   }
 }
+
+// The reply to the last of these lines, in a duel between two people.
+fn last_reply(seed: Int, lines: [Text]) -> List<Text> {
+  var session = Session.new(seed, none), reply = List<Text>()
+  for line in lines { reply = session.reply_to(line) }
+  reply
+}
+
+test "a refusal shows the smallest conflict, even if a larger one is more recent" {
+  expect last_reply(445, ["3 e", "3 a", "4 e", "1 c", "2 b", "2 e", "1 d", "4 d"])[1..5] == [
+    "Refused! No assignment of noses is consistent with:",
+    `  Eli: "My left neighbor is honest."`,
+    `  Dot: "My right neighbor lies."`,
+    "Here's why:",
+  ]
+}
+
+test "of two conflicts that are equally small, a refusal shows the more recent" {
+  expect last_reply(129, ["3 a", "4 f", "1 c", "1 a", "2 b", "2 b"])[1..6] == [
+    "Refused! No assignment of noses is consistent with:",
+    `  Ada: "Everyone to my right lies."`,
+    `  Ada: "At least four of us are honest."`,
+    `  Bo:  "My nose matches my left neighbor's."`,
+    "Here's why:",
+  ]
+}

@@ -61,6 +61,15 @@ fn ways(statements: [Statement]) -> List<Assignment> {
   found
 }
 
+// Tries every set of the statements, and ranks those that conflict by size and then by age.
+fn smallest_conflict(statements: [Statement]) -> List<Statement> {
+  var sets: List<List<Int>> = [[]]
+  for turn in 0..statements.size { sets = sets.flat_map(set => [set, set + [turn]]) }
+  conflicts = sets.filter(set => ways(set.map(turn => statements[turn])).is_empty())
+  best = conflicts.max_by(set => (-set.size, set)) else panic("these can all stand")
+  best.map(turn => statements[turn])
+}
+
 fn Tally.forced(self) -> List<Fact> {
   possible = ways(@statements)
   puppets.facts_of(possible[0])
@@ -219,7 +228,7 @@ fn Tally.see_act_begin(edit self, edit screen: Screen) {
 fn Tally.see_contradiction(self, edit screen: Screen, refused: Statement, number: Int) {
   screen.shows(["", "Refused! No assignment of noses is consistent with:"])
   culprits = screen.speeches()
-  expect culprits.last() == refused
+  expect culprits.last() == refused and culprits == smallest_conflict(@statements + [refused])
   for culprit in culprits {
     expect culprit == refused or @statements.has(culprit)
     expect not ways(culprits.filter(other => other != culprit)).is_empty()

@@ -1,6 +1,7 @@
 // The referee. It keeps the statements made so far, and judges them by trying every assignment.
 import ./cards { Statement }
 import ./puppets { Assignment, Nose, Seat, assignment_count, nose_of }
+import ./worlds { Worlds }
 
 pub fn is_consistent(statements: [Statement], assignment: Assignment) -> Bool {
   statements.all(statement => statement.allows(assignment))
@@ -9,6 +10,15 @@ pub fn is_consistent(statements: [Statement], assignment: Assignment) -> Bool {
 pub spec fn can_all_stand(statements: [Statement]) -> Bool {
   any assignment in 0..assignment_count {
     every statement in statements { statement.allows(assignment) }
+  }
+}
+
+// None of these assignments fits all of the statements.
+pub spec fn rules_out(statements: [Statement], known: Worlds) -> Bool {
+  every world: Assignment {
+    if known.has(world) {
+      any statement in statements { not statement.allows(world) }
+    }
   }
 }
 
