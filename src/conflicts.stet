@@ -1,7 +1,7 @@
 // Finds the statements to blame for a refusal.
 import ./cards { Statement }
 import ./puppets { Assignment, assignment_count }
-import ./stage { can_all_stand, rules_out }
+import ./stage { can_all_stand, is_among, rules_out }
 import ./worlds { Worlds }
 
 spec fn can_stand_without(statements: [Statement], left_out: Int) -> Bool {
@@ -19,10 +19,6 @@ pub spec fn no_conflict_is_under(size: Int, statements: [Statement]) -> Bool {
   every chosen: List<Statement> {
     if chosen.size < size and is_among(chosen, statements) { can_all_stand(chosen) }
   }
-}
-
-spec fn is_among(chosen: [Statement], statements: [Statement]) -> Bool {
-  every statement in chosen { statements.has(statement) }
 }
 
 // The fewest statements that contradict each other, in the order they were made. Of equally few, it

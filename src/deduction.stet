@@ -2,13 +2,13 @@
 import ./cards { Statement }
 import ./puppets { Assignment, Fact, all_hold, seat_count }
 import ./soundness { all_conclusions, conclusions, ends_in_clash, follows, is_sound }
-import ./stage { Stage, can_all_stand, is_consistent, rules_out }
+import ./stage { Stage, all_allow, can_all_stand, is_among, is_consistent, rules_out }
 import ./worlds { Worlds }
 
-// Each step uses one statement, and lists just the known noses that it needs.
+// Each step quotes what it uses, and lists just the known noses that it needs.
 pub type Step =
-  | infer(statement: Statement, given: List<Fact>, found: List<Fact>)
-  | clash(statement: Statement, given: List<Fact>)
+  | infer(quoted: List<Statement>, given: List<Fact>, found: List<Fact>)
+  | clash(quoted: List<Statement>, given: List<Fact>)
   | refute(supposed: Fact, steps: List<Step>)  // The steps end in a clash.
 
 // What's known after this step that wasn't before.
@@ -176,9 +176,19 @@ fn forced_facts(stage: Stage) -> List<Fact> {
   facts
 }
 
-// A statement, with the assignments that it allows and those that make it true.
-type Clue { statement: Statement, allowed: Worlds, true_in: Worlds }
-  claim every world: Assignment { @allowed.has(world) == @statement.allows(world) }
+// What one step can quote, with the assignments that it allows and those that make it true.
+type Clue { quoted: List<Statement>, allowed: Worlds, true_in: Worlds }
+  claim every world: Assignment { @allowed.has(world) == all_allow(@quoted, world) }
+
+fn Clue.new(quoted: [Statement]) -> Clue {
+  claim result.quoted == quoted
+
+  Clue {
+    quoted,
+    allowed: worlds.matching(world => is_consistent(quoted, world)),
+    true_in: worlds.matching(world => quoted.all(statement => statement.is_true(world))),
+  }
+}
 
 type Reading = nothing_new | narrows_to(Worlds) | clashes
 
@@ -189,10 +199,10 @@ fn Clue.read(self, known: Worlds) -> Reading {
   }
 
   claim (result == :clashes)
-    == every world: Assignment { not (known.has(world) and @statement.allows(world)) }
+    == every world: Assignment { not (known.has(world) and @allowed.has(world)) }
   claim if result is :narrows_to(narrowed) {
     every world: Assignment {
-      if known.has(world) and @statement.allows(world) { narrowed.has(world) }
+      if known.has(world) and @allowed.has(world) { narrowed.has(world) }
     }
   }
 
@@ -201,7 +211,7 @@ fn Clue.read(self, known: Worlds) -> Reading {
 
   // A speaker is only judged at a glance by words that are plainly true or plainly false. Finding
   // the nose of one who says "my neighbors and I all lie" takes a supposition.
-  speaker = @statement.speaker
+  speaker = @quoted[0].speaker
   judges_speaker = known.agreed_nose(speaker) != left.agreed_nose(speaker)
   is_plain = known.is_within(@true_in) or known.intersection(@true_in).is_empty()
   if judges_speaker and not is_plain { return :nothing_new }
@@ -214,7 +224,7 @@ fn Clue.read(self, known: Worlds) -> Reading {
 fn Clue.step(self, known: Worlds) -> Step? {
   proved require known.is_list_of_facts()
 
-  claim if result is some(step) { soundness.follows_from_one(step, @statement, known.facts()) }
+  claim if result is some(step) { soundness.follows_from(step, @quoted, known.facts()) }
   claim if result is some(step) {
     any world: Assignment { known.has(world) and all_hold(conclusions(step), world) }
   }
@@ -224,19 +234,19 @@ fn Clue.step(self, known: Worlds) -> Step? {
 
   match @read(known) {
     :nothing_new => none
-    :clashes => :clash(@statement, @facts_needed(known, reading => reading == :clashes))
+    :clashes => :clash(@quoted, @facts_needed(known, reading => reading == :clashes))
     :narrows_to(narrowed) => {
       found = narrowed.facts().filter(fact => known.agreed_nose(fact.seat) is none)
       given = @facts_needed(known, reading => {
         reading is :narrows_to(rest) and rest.is_within(worlds.given(found))
       })
 
-      :infer(@statement, given, found)
+      :infer(@quoted, given, found)
     }
   }
 }
 
-// Leaves out each known fact that the reading can do without, apart from the speaker's own nose.
+// Leaves out each known fact that the reading can do without, apart from a speaker's own nose.
 fn Clue.facts_needed(self, known: Worlds, is_enough: fn(Reading) -> Bool) -> List<Fact> {
   proved require known.is_list_of_facts() and is_enough(@read(known))
 
@@ -247,9 +257,8 @@ fn Clue.facts_needed(self, known: Worlds, is_enough: fn(Reading) -> Bool) -> Lis
   proof worlds.rebuilt_from_facts(known)
   for fact in known.facts() {
     others = needed.filter(other => other != fact)
-    if fact.seat != @statement.speaker and is_enough(@read(worlds.given(others))) {
-      needed = others
-    }
+    is_speaker = @quoted.any(statement => statement.speaker == fact.seat)
+    if not is_speaker and is_enough(@read(worlds.given(others))) { needed = others }
   }
 
   needed
@@ -271,9 +280,9 @@ type Search {
   plans: Map<Worlds, Plan> = Map(),
 }
   // The clues stand for just these statements, and a plan that's remembered is still good.
-  claim every clue in @clues { @statements.has(clue.statement) }
+  claim every clue in @clues { is_among(clue.quoted, @statements) }
   claim every statement in @statements {
-    any clue in @clues { clue.statement == statement }
+    any clue in @clues { clue.quoted == [statement] }
   }
   claim every known, plan in @plans { plan.suits(@clues, known) }
 
@@ -291,11 +300,7 @@ fn Search.new(statements: [Statement]) -> Search {
   // The newest card comes first, so that an argument starts from it where it can.
   Search {
     statements: proof_only(statements),
-    clues: statements.reversed().map(statement => Clue {
-      statement,
-      allowed: worlds.matching(world => statement.allows(world)),
-      true_in: worlds.matching(world => statement.is_true(world)),
-    }),
+    clues: statements.reversed().map(statement => Clue.new([statement])),
   }
 }
 

@@ -71,11 +71,11 @@ test "each step that any card can ever give says in English just what it means" 
 test "a nose that's already explained is built on, and not explained again" {
   stage = stage_with([says(bo, :trio_lies), says(ada, :right_lies)])
   expect explain_forced(stage, [lying(bo)])
-    == [:infer(says(ada, :right_lies), [lying(bo)], [honest(ada)])]
+    == [:infer([says(ada, :right_lies)], [lying(bo)], [honest(ada)])]
 }
 
 test "a step leaves out the noses that it doesn't need" {
   stage = stage_with([says(bo, :matches_left), says(cy, :trio_lies), says(cy, :left_lies)])
   expect explain_forced(stage, [honest(ada), lying(cy)])
-    == [:infer(says(cy, :left_lies), [lying(cy)], [honest(bo)])]
+    == [:infer([says(cy, :left_lies)], [lying(cy)], [honest(bo)])]
 }

@@ -11,10 +11,10 @@ pub fn narrate(steps: [Step], indent: Str = "  ") -> List<Text> {
   var lines = List<Text>()
   for step in steps {
     match step {
-      :infer(statement, given, found) => {
-        lines.append(bullet(inference(statement, given, found), indent))
+      :infer(statements, given, found) => {
+        lines.append(bullet(inference(statements[0], given, found), indent))
       }
-      :clash(statement, given) => lines.append(bullet(clash(statement, given), indent))
+      :clash(statements, given) => lines.append(bullet(clash(statements[0], given), indent))
       :refute(supposed, inner) => {
         lines.append(bullet("Suppose {clause([supposed])}.", indent))
         lines.append(narrate(inner, "{indent}    "))

@@ -35,7 +35,7 @@ test "a card can force a neighbor whichever nose its speaker has" {
 
 test "a card can leave its speaker no nose at all" {
   given: List<Fact> = [Fact { seat: bo, nose: :lying }]
-  expect narrate([:clash(says(cy, :matches_left), given)]) == [
+  expect narrate([:clash([says(cy, :matches_left)], given)]) == [
     `  - Bo lies, so Cy's "My nose matches my left neighbor's" is false if Cy is`,
     `    honest, and true if Cy lies. Neither nose fits.`,
   ]

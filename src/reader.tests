@@ -10,18 +10,20 @@ pub const names: List<Text> = ["Ada", "Bo", "Cy", "Dot", "Eli", "Fay"]
 pub fn check(steps: [Step], statements: [Statement], edit known: List<Fact>) -> Bool {
   for at, step in steps {
     match step {
-      :infer(statement, given, found) => {
-        expect statements.has(statement) and given.all(fact => known.has(fact))
+      :infer(quoted, given, found) => {
+        expect quoted.all(statement => statements.has(statement))
+        expect given.all(fact => known.has(fact))
         expect not found.is_empty()
         for fact in found {
-          expect not can_say(statement, given + [fact.opposite()])
+          expect not can_say(quoted, given + [fact.opposite()])
           expect not known.any(other => other.seat == fact.seat)
           known.push(fact)
         }
       }
-      :clash(statement, given) => {
-        expect statements.has(statement) and given.all(fact => known.has(fact))
-        expect not can_say(statement, given) and at == steps.size - 1
+      :clash(quoted, given) => {
+        expect quoted.all(statement => statements.has(statement))
+        expect given.all(fact => known.has(fact))
+        expect not can_say(quoted, given) and at == steps.size - 1
         return true
       }
       :refute(supposed, inner) => {
@@ -36,8 +38,10 @@ pub fn check(steps: [Step], statements: [Statement], edit known: List<Fact>) -> 
   false
 }
 
-fn can_say(statement: Statement, facts: [Fact]) -> Bool {
-  any assignment in 0..assignment_count { statement.allows(assignment) and fits(facts, assignment) }
+fn can_say(quoted: [Statement], facts: [Fact]) -> Bool {
+  any assignment in 0..assignment_count {
+    quoted.all(statement => statement.allows(assignment)) and fits(facts, assignment)
+  }
 }
 
 // The steps that these lines spell out. The test fails if one has a false remark along the way.
@@ -80,26 +84,26 @@ fn read_bullets(bullets: [Text], margin: Str) -> List<Step> {
 fn read_step(text: Str) -> Step {
   either_way = `If _ is honest, "_" is true, and if not, it's false. Either way,`
   if blanks(text, "{either_way} as _, _.") is some([name, words, given, found]) {
-    return :infer(quote(seat_of(name), words), read_clause(given), read_clause(found))
+    return :infer([quote(seat_of(name), words)], read_clause(given), read_clause(found))
   }
 
   if blanks(text, "{either_way} _.") is some([name, words, found]) {
-    return :infer(quote(seat_of(name), words), [], read_clause(found))
+    return :infer([quote(seat_of(name), words)], [], read_clause(found))
   }
 
   if blanks(text, `_, so "_" is _. So _.`) is some([own, words, truth, found]) {
-    return :infer(judged_by_nose(own, words, truth), read_clause(own), read_clause(found))
+    return :infer([judged_by_nose(own, words, truth)], read_clause(own), read_clause(found))
   }
 
   if blanks(text, `_, so "_" is _. As _, _.`) is some([own, words, truth, others, found]) {
     given = read_clause("{own} and {others}")
-    return :infer(judged_by_nose(own, words, truth), given, read_clause(found))
+    return :infer([judged_by_nose(own, words, truth)], given, read_clause(found))
   }
 
   if blanks(text, `_, so _'s "_" is _. So _.`) is some([given, name, words, truth, found]) {
     statement = quote(seat_of(name), words)
     expect_truth(statement, read_clause(given), truth)
-    return :infer(statement, read_clause(given), read_clause(found))
+    return :infer([statement], read_clause(given), read_clause(found))
   }
 
   has_to_be = `_, so "_" has to be _. But`
@@ -107,14 +111,14 @@ fn read_step(text: Str) -> Step {
     statement = judged_by_nose(own, words, owed)
     given = read_clause("{own} and {others}")
     expect_truth(statement, given, truth)
-    return :clash(statement, given)
+    return :clash([statement], given)
   }
 
   if blanks(text, "{has_to_be} _'s own nose makes it _.") is some([own, words, owed, name, truth]) {
     statement = judged_by_nose(own, words, owed)
     expect seat_of(name) == statement.speaker
     expect_truth(statement, read_clause(own), truth)
-    return :clash(statement, read_clause(own))
+    return :clash([statement], read_clause(own))
   }
 
   (given, rest) = if text.cut_text(", so ") is (reason, some(rest)) {
@@ -126,7 +130,7 @@ fn read_step(text: Str) -> Step {
   no_nose = `_'s "_" is false if _ is honest, and true if _ lies. Neither nose fits.`
   some([name, words, second, third]) = blanks(rest, no_nose) else panic("can't read: {text}")
   expect second == name and third == name
-  :clash(quote(seat_of(name), words), given)
+  :clash([quote(seat_of(name), words)], given)
 }
 
 // The statement in a remark such as `Bo lies, so "…" is false`.

@@ -2,6 +2,7 @@
 import ./cards { Statement }
 import ./deduction { Step }
 import ./puppets { Assignment, Fact, all_hold }
+import ./stage { all_allow, is_among }
 
 // The noses that a step says it has found.
 pub spec fn conclusions(step: Step) -> [Fact] {
@@ -16,37 +17,39 @@ pub spec fn all_conclusions(steps: [Step]) -> [Fact] { steps.flat_map(step => co
 
 pub spec fn ends_in_clash(steps: [Step]) -> Bool { steps.last() is some(:clash(_, _)) }
 
-// The step quotes this statement and cites only known noses, and those alone bear it out.
-pub spec fn follows_from_one(step: Step, statement: Statement, known: [Fact]) -> Bool {
+// The step quotes these statements and cites only known noses, and those alone bear it out.
+pub spec fn follows_from(step: Step, statements: [Statement], known: [Fact]) -> Bool {
   match step {
     :infer(quoted, given, found) => {
-      quoted == statement
+      quoted == statements
         and (every fact in given { known.has(fact) })
-        and implies(statement, given, found)
+        and implies(statements, given, found)
     }
     :clash(quoted, given) => {
-      quoted == statement
+      quoted == statements
         and (every fact in given { known.has(fact) })
-        and is_impossible(statement, given)
+        and is_impossible(statements, given)
     }
     :refute(_, _) => false
   }
 }
 
-pub spec fn implies(statement: Statement, given: [Fact], found: [Fact]) -> Bool {
+pub spec fn implies(statements: [Statement], given: [Fact], found: [Fact]) -> Bool {
   every world: Assignment {
-    if statement.allows(world) and all_hold(given, world) { all_hold(found, world) }
+    if all_allow(statements, world) and all_hold(given, world) { all_hold(found, world) }
   }
 }
 
-pub spec fn is_impossible(statement: Statement, given: [Fact]) -> Bool {
-  every world: Assignment { not (statement.allows(world) and all_hold(given, world)) }
+pub spec fn is_impossible(statements: [Statement], given: [Fact]) -> Bool {
+  every world: Assignment {
+    not (all_allow(statements, world) and all_hold(given, world))
+  }
 }
 
 pub spec fn follows(step: Step, statements: [Statement], known: [Fact]) -> Bool {
   match step {
-    :infer(statement, _, _) | :clash(statement, _) => {
-      statements.has(statement) and follows_from_one(step, statement, known)
+    :infer(quoted, _, _) | :clash(quoted, _) => {
+      is_among(quoted, statements) and follows_from(step, quoted, known)
     }
     :refute(supposed, steps) => {
       is_sound(steps, statements, known + [supposed]) and ends_in_clash(steps)
@@ -54,7 +57,7 @@ pub spec fn follows(step: Step, statements: [Statement], known: [Fact]) -> Bool 
   }
 }
 
-// Each step follows from one of the statements, what was known at the start, and the steps before.
+// Each step follows from some of the statements, what was known at the start, and the steps before.
 pub spec fn is_sound(steps: [Step], statements: [Statement], known: [Fact]) -> Bool {
   every at, step in steps {
     follows(step, statements, known + all_conclusions(steps[..at]))

@@ -13,6 +13,14 @@ pub spec fn can_all_stand(statements: [Statement]) -> Bool {
   }
 }
 
+pub spec fn all_allow(statements: [Statement], assignment: Assignment) -> Bool {
+  every statement in statements { statement.allows(assignment) }
+}
+
+pub spec fn is_among(chosen: [Statement], statements: [Statement]) -> Bool {
+  every statement in chosen { statements.has(statement) }
+}
+
 // None of these assignments fits all of the statements.
 pub spec fn rules_out(statements: [Statement], known: Worlds) -> Bool {
   every world: Assignment {
