@@ -36,6 +36,9 @@ pub fn Card.fits(self, speaker: Seat) -> Bool {
   }
 }
 
+// Whether all that matters to the card is how many of the six lie.
+pub fn Card.is_counting(self) -> Bool { self is :most_honest | :most_lie | :half_lie }
+
 // A card in a puppet's mouth.
 pub data Statement { speaker: Seat, card: Card } where card.fits(speaker)
 

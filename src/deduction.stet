@@ -1,11 +1,12 @@
 // Finds short arguments, of the kind that a person would give, for what the referee has decided.
-import ./cards { Statement }
+import ./cards { Card, Statement }
 import ./puppets { Assignment, Fact, all_hold, seat_count }
 import ./soundness { all_conclusions, conclusions, ends_in_clash, follows, is_sound }
 import ./stage { Stage, all_allow, can_all_stand, is_among, is_consistent, rules_out }
 import ./worlds { Worlds }
 
-// Each step quotes what it uses, and lists just the known noses that it needs.
+// Each step quotes one statement, or counts the liars by two or three counting cards. It lists just
+// the known noses that it needs.
 pub type Step =
   | infer(quoted: List<Statement>, given: List<Fact>, found: List<Fact>)
   | clash(quoted: List<Statement>, given: List<Fact>)
@@ -179,8 +180,11 @@ fn forced_facts(stage: Stage) -> List<Fact> {
 // What one step can quote, with the assignments that it allows and those that make it true.
 type Clue { quoted: List<Statement>, allowed: Worlds, true_in: Worlds }
   claim every world: Assignment { @allowed.has(world) == all_allow(@quoted, world) }
+  claim not @quoted.is_empty()
 
 fn Clue.new(quoted: [Statement]) -> Clue {
+  proved require not quoted.is_empty()
+
   claim result.quoted == quoted
 
   Clue {
@@ -192,20 +196,27 @@ fn Clue.new(quoted: [Statement]) -> Clue {
 
 type Reading = nothing_new | narrows_to(Worlds) | clashes
 
-// What a person can see at once from one statement.
+// Cards can only be counted together once it's known whether each is true.
+fn Clue.is_usable(self, known: Worlds) -> Bool {
+  @quoted.size == 1 or @quoted.all(statement => known.knows(statement.speaker))
+}
+
+// What a person can see at once from one clue.
 fn Clue.read(self, known: Worlds) -> Reading {
   claim if known.is_list_of_facts() and result is :narrows_to(narrowed) {
     narrowed.is_list_of_facts() and narrowed.is_within(known) and narrowed != known
   }
 
   claim (result == :clashes)
-    == every world: Assignment { not (known.has(world) and @allowed.has(world)) }
+    == (@is_usable(known)
+      and every world: Assignment { not (known.has(world) and @allowed.has(world)) })
   claim if result is :narrows_to(narrowed) {
     every world: Assignment {
       if known.has(world) and @allowed.has(world) { narrowed.has(world) }
     }
   }
 
+  if not @is_usable(known) { return :nothing_new }
   left = known.intersection(@allowed)
   if left.is_empty() { return :clashes }
 
@@ -297,10 +308,24 @@ spec fn Plan.suits(self, clues: [Clue], known: Worlds) -> Bool {
 fn Search.new(statements: [Statement]) -> Search {
   claim result.statements == statements
 
-  // The newest card comes first, so that an argument starts from it where it can.
-  Search {
-    statements: proof_only(statements),
-    clues: statements.reversed().map(statement => Clue.new([statement])),
+  // The newest card comes first, so that an argument starts from it where it can. Counts come last,
+  // so that they're never used where one card would do as well.
+  singles = statements.reversed().map(statement => Clue.new([statement]))
+  counts = groups_to_count(statements).map(group => Clue.new(group))
+  Search { statements: proof_only(statements), clues: singles + counts }
+}
+
+// Each two or three different counting cards, with their speakers from left to right.
+fn groups_to_count(statements: [Statement]) -> List<List<Statement>> {
+  claim every group in result { not group.is_empty() and is_among(group, statements) }
+
+  counting = Card.all
+    .filter(card => card.is_counting())
+    .filter_map(card => statements.first_where(statement => statement.card == card))
+  match counting.sorted_by(statement => statement.speaker) {
+    [a, b] => [[a, b]]
+    [a, b, c] => [[a, b], [a, c], [b, c], [a, b, c]]
+    else => []
   }
 }
 

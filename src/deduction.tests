@@ -68,6 +68,23 @@ test "each step that any card can ever give says in English just what it means" 
   }
 }
 
+test "each step that counting cards can ever give says in English just what it means" {
+  statements = [Card.most_honest, :most_lie, :half_lie].map(card => says(each(0..seat_count), card))
+  states = all_states_of_knowledge()
+  groups = groups_to_count(statements)
+  expect groups.map(group => group.size) == [2, 2, 2, 3]
+  for group in groups {
+    clue = Clue.new(group)
+    var steps = List<Step>()
+    for known in states {
+      if clue.step(known) is some(step) { steps.push_unique(step) }
+    }
+
+    expect not steps.is_empty()
+    for step in steps { expect read_argument(narration.narrate([step])) == [step] }
+  }
+}
+
 test "a nose that's already explained is built on, and not explained again" {
   stage = stage_with([says(bo, :trio_lies), says(ada, :right_lies)])
   expect explain_forced(stage, [lying(bo)])

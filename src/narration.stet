@@ -2,7 +2,7 @@
 import unicode/wrapping
 import ./cards { Statement }
 import ./deduction { Step }
-import ./puppets { Fact, Nose, name_of }
+import ./puppets { Fact, Nose, name_of, seat_count }
 
 const page_width = 79
 
@@ -11,10 +11,14 @@ pub fn narrate(steps: [Step], indent: Str = "  ") -> List<Text> {
   var lines = List<Text>()
   for step in steps {
     match step {
-      :infer(statements, given, found) => {
-        lines.append(bullet(inference(statements[0], given, found), indent))
+      :infer([statement], given, found) => {
+        lines.append(bullet(inference(statement, given, found), indent))
       }
-      :clash(statements, given) => lines.append(bullet(clash(statements[0], given), indent))
+      :infer(statements, given, found) => {
+        lines.append(bullet(counted_inference(statements, given, found), indent))
+      }
+      :clash([statement], given) => lines.append(bullet(clash(statement, given), indent))
+      :clash(statements, given) => lines.append(bullet(counted_clash(statements, given), indent))
       :refute(supposed, inner) => {
         lines.append(bullet("Suppose {clause([supposed])}.", indent))
         lines.append(narrate(inner, "{indent}    "))
@@ -86,6 +90,67 @@ fn clash(statement: Statement, given: [Fact]) -> Text {
   since = if given.is_empty() { Text("") } else { "{clause(given)}, so " }
   "{since}{speaker}'s {words} is false if {speaker} is honest, and true if {speaker} lies. "
     + "Neither nose fits."
+}
+
+fn counted_inference(statements: [Statement], given: [Fact], found: [Fact]) -> Text {
+  // The puppets that remain all have one nose, since there's no room for more with the other.
+  others = given.filter(fact => fact.nose != found[0].nose)
+  "{card_verdicts(statements, given)} So {in_words(liar_counts(statements, given))} of the six lie. "
+    + "As {clause(others)}, {clause(found)}."
+}
+
+fn counted_clash(statements: [Statement], given: [Fact]) -> Text {
+  verdicts = card_verdicts(statements, given)
+  counts = liar_counts(statements, given)
+  if counts.last() is some(most) {
+    liars = given.filter(fact => fact.nose == :lying)
+    too_many = if liars.size > most { liars } else { given.filter(fact => fact.nose == :honest) }
+    return "{verdicts} So {in_words(counts)} of the six lie. "
+      + "But {clause(too_many)}, so no number of liars fits."
+  }
+
+  limits = statements.map(statement => in_words(liar_counts([statement], given)))
+  parts = ["{limits[0]} of the six lie"] + limits[1..].map(limit => "{limit} lie")
+  "{verdicts} So {listed(parts)}. No number of liars fits."
+}
+
+// Says whose each card is, and whether it's true.
+fn card_verdicts(statements: [Statement], given: [Fact]) -> Text {
+  var sentences = List<Text>()
+  for held in statements.chunks_by(statement => statement.speaker) {
+    own = speaker_of(held[0], given)
+    cards = listed(held.map(statement => quoted(statement)))
+    are = ["is", "are both", "are all"][held.size - 1]
+    sentences.push("{clause([own])}, so {name_of(own.seat)}'s {cards} {are} {truth(own.nose)}.")
+  }
+
+  sentences.join(" ")
+}
+
+// The numbers of liars that make each of these counting cards as true or false as its speaker's
+// nose says, from the least.
+fn liar_counts(statements: [Statement], given: [Fact]) -> List<Int> {
+  List.filled_by(seat_count + 1, count => count).filter(count => {
+    row = (1 << count) - 1  // Any assignment with that many liars would do.
+    statements.all(statement => {
+      statement.is_true(row) == (speaker_of(statement, given).nose == :honest)
+    })
+  })
+}
+
+table in_words(liar_counts: [Int]) -> Str {
+  [0, 1, 2]          => "at most two"
+  [0, 1, 2, 3]       => "at most three"
+  [3]                => "exactly three"
+  [0, 1, 2, 4, 5, 6] => "not exactly three"
+  [3, 4, 5, 6]       => "at least three"
+  [4, 5, 6]          => "at least four"
+  else               => panic("no counting cards leave just these numbers")
+}
+
+fn speaker_of(statement: Statement, given: [Fact]) -> Fact {
+  about_speaker(statement, given)
+    else panic("a card is only counted if its speaker's nose is given")
 }
 
 fn about_speaker(statement: Statement, facts: [Fact]) -> Fact? {

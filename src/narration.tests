@@ -47,3 +47,12 @@ test "noses are grouped, and named from left to right" {
   expect clause(liars + honest) == "Bo and Dot are honest, while Ada, Cy and Eli lie"
   expect clause([liars[0], honest[0]]) == "Dot is honest and Eli lies"
 }
+
+test "a count can clash with the noses that are known" {
+  given = [ada, bo, dot].map(seat => Fact { seat, nose: :lying })
+  expect narrate([:clash([says(ada, :most_lie), says(bo, :half_lie)], given)]) == [
+    `  - Ada lies, so Ada's "At least four of us lie" is false. Bo lies, so Bo's`,
+    `    "Exactly three of us lie" is false. So at most two of the six lie. But Ada,`,
+    `    Bo and Dot lie, so no number of liars fits.`,
+  ]
+}

@@ -1,9 +1,11 @@
 // Reads an explanation as a doubting player would. It shares no code with narration.stet.
 import ./cards { Card, Statement }
 import ./deduction { Step }
-import ./puppets { Assignment, Fact, Nose, Seat, assignment_count, nose_of }
+import ./puppets { Assignment, Fact, Nose, Seat, assignment_count, facts_of, nose_of }
 
 pub const names: List<Text> = ["Ada", "Bo", "Cy", "Dot", "Eli", "Fay"]
+
+const all_rows: List<Assignment> = List.filled_by(assignment_count, row => row)
 
 // Checks an argument by brute force, and adds what it finds to `known`. Returns whether it ends in
 // a clash.
@@ -82,6 +84,8 @@ fn read_bullets(bullets: [Text], margin: Str) -> List<Step> {
 }
 
 fn read_step(text: Str) -> Step {
+  if text.contains(" of the six lie") { return read_count(text) }
+
   either_way = `If _ is honest, "_" is true, and if not, it's false. Either way,`
   if blanks(text, "{either_way} as _, _.") is some([name, words, given, found]) {
     return :infer([quote(seat_of(name), words)], read_clause(given), read_clause(found))
@@ -131,6 +135,85 @@ fn read_step(text: Str) -> Step {
   some([name, words, second, third]) = blanks(rest, no_nose) else panic("can't read: {text}")
   expect second == name and third == name
   :clash([quote(seat_of(name), words)], given)
+}
+
+// A counting step has a sentence on each speaker's cards, one on the count, and its ending.
+fn read_count(text: Str) -> Step {
+  (verdicts, some(rest)) = text.cut_text(". So ") else panic("no count: {text}")
+  (count, some(ending)) = rest.cut_text(". ") else panic("no ending: {text}")
+  var quoted = List<Statement>(), speakers = List<Fact>()
+  for verdict in verdicts.split_text(". ") {
+    (own, cards) = read_verdict(verdict)
+    speakers.push(own)
+    quoted.append(cards)
+  }
+
+  expect quoted.size is 2 | 3
+  limits = count.replace(" of the six", "").replace(" and ", ", ").split_text(", ").map(read_limit)
+  if ending == "No number of liars fits." {
+    expect limits == quoted.map(statement => numbers_left_by([statement], speakers))
+    expect numbers_left_by(quoted, speakers).is_empty()
+    return :clash(quoted, merged(speakers, []))
+  }
+
+  // From here on, the number and the noses that are named have to be enough by themselves.
+  expect limits == [numbers_left_by(quoted, speakers)]
+  if blanks(ending, "But _, so no number of liars fits.") is some([named]) {
+    expect rows_with(limits[0], read_clause(named)).is_empty()
+    return :clash(quoted, merged(speakers, read_clause(named)))
+  }
+
+  some([named, found]) = blanks(ending, "As _, _.") else panic("can't read: {text}")
+  [row] = rows_with(limits[0], read_clause(named)) else panic("not just one way: {text}")
+  expect fits(read_clause(found), row)
+    and Set.of(read_clause(found).map(fact => fact.nose)).size == 1
+  :infer(quoted, merged(speakers, read_clause(named)), read_clause(found))
+}
+
+// The nose and the cards in a remark such as `Bo lies, so Bo's "…" and "…" are both false`.
+fn read_verdict(text: Str) -> (Fact, List<Statement>) {
+  pieces = text.split('"').list()
+  some([own, name]) = blanks(pieces[0], "_, so _'s ") else panic("can't read: {text}")
+  (verb, some(truth)) = pieces[pieces.size - 1].cut_last(' ') else panic("can't read: {text}")
+  var cards = List<Statement>()
+  for at in 1..pieces.size by 2 { cards.push(judged_by_nose(own, pieces[at], truth)) }
+  expect seat_of(name) == cards[0].speaker
+  expect verb == [" is", " are both", " are all"][cards.size - 1]
+  (read_clause(own)[0], cards)
+}
+
+const number_words: List<Text> = ["none", "one", "two", "three", "four", "five", "six"]
+
+// The numbers of liars that words such as "at most two lie" allow.
+fn read_limit(words: Str) -> Set<Int> {
+  (relation, some(word)) = words.trim_suffix(" lie").cut_last(' ') else panic("no limit: {words}")
+  limit = number_words.find(word) else panic("no number: {words}")
+  Set.of([0, 1, 2, 3, 4, 5, 6].filter(number => match relation {
+    "at most" => number <= limit
+    "at least" => number >= limit
+    "exactly" => number == limit
+    "not exactly" => number != limit
+    else => panic("can't read: {words}")
+  }))
+}
+
+fn liars(assignment: Assignment) -> Int { facts_of(assignment).count(fact => fact.nose == :lying) }
+
+fn rows_with(numbers: Set<Int>, facts: [Fact]) -> List<Assignment> {
+  all_rows.filter(row => numbers.has(liars(row)) and fits(facts, row))
+}
+
+// How many can lie, going only by whether each card is true.
+fn numbers_left_by(quoted: [Statement], speakers: [Fact]) -> Set<Int> {
+  rows = all_rows.filter(row => quoted.all(statement => {
+    statement.is_true(row) == speakers.has(Fact { seat: statement.speaker, nose: :honest })
+  }))
+
+  Set.of(rows.map(liars))
+}
+
+fn merged(some_facts: [Fact], others: [Fact]) -> List<Fact> {
+  Set.of(some_facts + others).keys().sorted_by(fact => fact.seat)
 }
 
 // The statement in a remark such as `Bo lies, so "…" is false`.

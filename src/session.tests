@@ -231,3 +231,65 @@ test "of two conflicts that are equally small, a refusal shows the more recent" 
     "Here's why:",
   ]
 }
+
+test "two true counting cards clash in one step, after a move and in why" {
+  argument: List<Text> = [
+    `  - Suppose Ada is honest.`,
+    `      - Ada is honest, so Ada's "At least four of us are honest" and "At least`,
+    `        four of us lie" are both true. So at most two of the six lie and at`,
+    `        least four lie. No number of liars fits.`,
+    `  - That's impossible, so Ada lies.`,
+  ]
+  expect last_reply(27, ["2 a", "1 a"])[2..9] == ["Now we know that Ada lies:"] + argument + [""]
+  expect last_reply(27, ["2 a", "1 a", "why Ada"])
+    == ["Here's why Ada lies:"] + argument + ["Your move, Red?"]
+}
+
+test "a refusal counts three cards together" {
+  expect last_reply(27, ["2 a", "1 a", "3 a"]) == [
+    "",
+    "Refused! No assignment of noses is consistent with:",
+    `  Ada: "At least four of us are honest."`,
+    `  Ada: "At least four of us lie."`,
+    `  Ada: "Exactly three of us lie."`,
+    "Here's why:",
+    `  - Suppose Ada is honest.`,
+    `      - Ada is honest, so Ada's "At least four of us are honest" and "At least`,
+    `        four of us lie" are both true. So at most two of the six lie and at`,
+    `        least four lie. No number of liars fits.`,
+    `  - That's impossible, so Ada lies.`,
+    `  - Ada lies, so Ada's "At least four of us are honest", "At least four of us`,
+    `    lie" and "Exactly three of us lie" are all false. So at least three of the`,
+    `    six lie, at most three lie and not exactly three lie. No number of liars`,
+    `    fits.`,
+    "Your move, Red?",
+  ]
+}
+
+test "a count decides all the remaining noses at once" {
+  expect last_reply(27, ["3 a", "1 a", "4 c", "4 e"])[2..11] == [
+    "Now we know that Cy, Dot and Fay are honest, while Eli lies:",
+    `  - Suppose Eli is honest.`,
+    `      - Eli is honest, so "My neighbors and I all lie" has to be true. But`,
+    `        Eli's own nose makes it false.`,
+    `  - That's impossible, so Eli lies.`,
+    `  - Ada lies, so Ada's "At least four of us lie" and "Exactly three of us lie"`,
+    `    are both false. So at most two of the six lie. As Ada and Eli lie, Cy, Dot`,
+    `    and Fay are honest.`,
+    "",
+  ]
+}
+
+test "a count can use the cards of two speakers" {
+  expect last_reply(27, ["2 a", "1 b", "4 b"])[2..11] == [
+    "Now we know that Ada is honest and Bo lies:",
+    `  - If Bo is honest, "My nose matches my left neighbor's" is true, and if not,`,
+    `    it's false. Either way, Ada is honest.`,
+    `  - Suppose Bo is honest.`,
+    `      - Ada is honest, so Ada's "At least four of us are honest" is true. Bo is`,
+    `        honest, so Bo's "At least four of us lie" is true. So at most two of`,
+    `        the six lie and at least four lie. No number of liars fits.`,
+    `  - That's impossible, so Bo lies.`,
+    "",
+  ]
+}

@@ -102,6 +102,12 @@ pub fn Worlds.assuming(self, fact: Fact) -> Worlds {
   Worlds { bits: @bits & if fact.nose == :lying { lying } else { ~lying } }
 }
 
+pub fn Worlds.knows(self, seat: Seat) -> Bool {
+  claim result == not @is_open(seat)
+
+  @is_empty() or @agreed_nose(seat) is not none
+}
+
 // The nose that all of these assignments give the puppet, if they agree.
 pub fn Worlds.agreed_nose(self, seat: Seat) -> Nose? {
   require not @is_empty()
