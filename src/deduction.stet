@@ -1,6 +1,8 @@
 // Finds short arguments, of the kind that a person would give, for what the referee has decided.
+part routes
+
 import ./cards { Card, Statement }
-import ./puppets { Assignment, Fact, all_hold, seat_count }
+import ./puppets { Assignment, Fact, all_hold, assignment_count, nose_of, seat_count }
 import ./soundness { all_conclusions, conclusions, ends_in_clash, follows, is_sound }
 import ./stage { Stage, all_allow, can_all_stand, is_among, is_consistent, rules_out }
 import ./worlds { Worlds }
@@ -38,8 +40,27 @@ fn Step.relies_on(self) -> List<Fact> {
   }
 }
 
+// The number of sentences that begin a line, where a supposition takes one to make and one to end.
+fn length_of(steps: [Step]) -> Int {
+  steps.sum(step => if step is :refute(_, inner) { 2 + length_of(inner) } else { 1 })
+}
+
+// Argues from nothing to one forced nose, by the steps that first found it unless counting cards
+// are in play and there's a shorter way.
+pub fn explain_nose(stage: Stage, argument: [Step], fact: Fact) -> List<Step> {
+  proved require is_sound(argument, stage.statements, []) and all_conclusions(argument).has(fact)
+  proved require stage.forces(fact.seat, fact.nose)
+
+  claim is_sound(result, stage.statements, []) and all_conclusions(result).has(fact)
+
+  recalled = steps_behind(argument, fact, proof_only(stage.statements))
+  if not can_count(stage.statements) { return recalled }
+  fresh = argue(stage, [], [fact])
+  if length_of(fresh) < length_of(recalled) { fresh } else { recalled }
+}
+
 // The part of an argument that leads to one fact.
-pub fn steps_behind(
+fn steps_behind(
   argument: [Step],
   fact: Fact,
   statements: ProofOnly<List<Statement>>,
@@ -101,8 +122,23 @@ pub fn explain_forced(stage: Stage, explained: [Fact]) -> List<Step> {
     stage.forces(fact.seat, fact.nose) == (explained.has(fact) or all_conclusions(result).has(fact))
   }
 
+  argue(stage, explained, forced_facts(stage))
+}
+
+// Argues from the noses that are already explained until it has all those that are wanted.
+fn argue(stage: Stage, explained: [Fact], wanted: [Fact]) -> List<Step> {
+  proved require every fact in explained { stage.forces(fact.seat, fact.nose) }
+  proved require every fact in wanted { stage.forces(fact.seat, fact.nose) }
+
+  claim terminates
+  claim never panics except ["deep recursion"]
+  claim is_sound(result, stage.statements, explained)
+  claim every fact in wanted { explained.has(fact) or all_conclusions(result).has(fact) }
+  claim every fact in all_conclusions(result) { stage.forces(fact.seat, fact.nose) }
+
   var search = Search.new(stage.statements), known = worlds.given(explained), steps = List<Step>()
-  loop {
+  var goal = Goal { wanted, forced: forced_facts(stage) }
+  while not goal.is_reached(known) {
     decreases known.count()
     invariant is_sound(steps, stage.statements, explained) and known.is_list_of_facts()
     invariant every world: Assignment {
@@ -113,8 +149,13 @@ pub fn explain_forced(stage: Stage, explained: [Fact]) -> List<Step> {
       known.agree_on(fact) == (explained.has(fact) or all_conclusions(steps).has(fact))
     }
 
-    pending = forced_facts(stage).filter(fact => known.agreed_nose(fact.seat) is none)
-    step = search.easiest_step(known, pending) else return steps
+    // The easiest step can lead away from a count that would settle everything.
+    step = if can_count(stage.statements) {
+      search.step_toward(edit goal, known)
+    } else {
+      search.easiest_step(known, goal.pending(known))
+    }
+
     proof soundness.one_more_step(steps, stage.statements, explained, step, known.facts())
     prove every world: Assignment {
       if is_consistent(stage.statements, world) {
@@ -127,6 +168,8 @@ pub fn explain_forced(stage: Stage, explained: [Fact]) -> List<Step> {
     known = learn(known, step.found())
     steps.push(step)
   }
+
+  steps
 }
 
 // Argues from nothing to a clash.
@@ -187,11 +230,15 @@ fn Clue.new(quoted: [Statement]) -> Clue {
 
   claim result.quoted == quoted
 
-  Clue {
-    quoted,
-    allowed: worlds.matching(world => is_consistent(quoted, world)),
-    true_in: worlds.matching(world => quoted.all(statement => statement.is_true(world))),
+  var allowed = worlds.all, true_in = worlds.all
+  for at, statement in quoted {
+    invariant every world: Assignment { allowed.has(world) == all_allow(quoted[..at], world) }
+
+    allowed = allowed.intersection(worlds.matching(world => statement.allows(world)))
+    true_in = true_in.intersection(worlds.matching(world => statement.is_true(world)))
   }
+
+  Clue { quoted, allowed, true_in }
 }
 
 type Reading = nothing_new | narrows_to(Worlds) | clashes
@@ -297,12 +344,22 @@ type Search {
   }
   claim every known, plan in @plans { plan.suits(@clues, known) }
 
-// The tactic can be used here. The limit on the length shows that adding lengths can't overflow.
+// The limit on the length shows that adding lengths can't overflow.
 spec fn Plan.suits(self, clues: [Clue], known: Worlds) -> Bool {
-  1 <= @length <= 3 * known.count() - 2 and match @tactic {
+  1 <= @length <= 3 * known.count() - 2 and @tactic.suits(clues, known)
+}
+
+// The tactic can be used here.
+spec fn Tactic.suits(self, clues: [Clue], known: Worlds) -> Bool {
+  match self {
     :use_clue(clue) => clues.has(clue) and clue.read(known) != :nothing_new
     :suppose(fact) => known.is_open(fact.seat)
   }
+}
+
+// It can be used here, and if it's a supposition, that leads to a clash.
+spec fn Tactic.works(self, statements: [Statement], clues: [Clue], known: Worlds) -> Bool {
+  @suits(clues, known) and if self is :suppose(fact) { rules_out(statements, known.assuming(fact)) }
 }
 
 fn Search.new(statements: [Statement]) -> Search {
@@ -329,18 +386,31 @@ fn groups_to_count(statements: [Statement]) -> List<List<Statement>> {
   }
 }
 
-// A step that finds one of the pending facts, or none if there are none.
-fn Search.easiest_step(edit self, known: Worlds, pending: [Fact]) -> Step? {
-  proved require known.is_list_of_facts()
+fn can_count(statements: [Statement]) -> Bool { not groups_to_count(statements).is_empty() }
+
+fn Search.take_step(edit self, known: Worlds, tactic: Tactic) -> Step {
+  proved require known.is_list_of_facts() and tactic.works(@statements, @clues, known)
+  decreases (known.count(), 1)
+
+  claim @statements == old @statements and @clues == old @clues
+  claim follows(result, @statements, known.facts()) and result.gets_further(known)
+  claim any world: Assignment { known.has(world) and all_hold(conclusions(result), world) }
+
+  match tactic {
+    :use_clue(clue) => clue.step(known) else panic("a plan only uses a clue that helps")
+    :suppose(fact) => @refute(known, fact)
+  }
+}
+
+// A step that finds one of the pending facts.
+fn Search.easiest_step(edit self, known: Worlds, pending: [Fact]) -> Step {
+  proved require known.is_list_of_facts() and not pending.is_empty()
   proved require every fact in pending {
     known.is_open(fact.seat) and rules_out(@statements, known.assuming(fact.opposite()))
   }
 
   claim @statements == old @statements and @clues == old @clues
-  claim match result {
-    some(step) => follows(step, @statements, known.facts()) and step.gets_further(known)
-    none => pending.is_empty()
-  }
+  claim follows(result, @statements, known.facts()) and result.gets_further(known)
 
   for clue in @clues {
     if clue.step(known) is some(step) { return step }
@@ -351,8 +421,8 @@ fn Search.easiest_step(edit self, known: Worlds, pending: [Fact]) -> Step? {
   }
 
   lengths = pending.map(fact => @plan(known.assuming(fact.opposite())).length)
-  supposed = pending[try lengths.find_min_by(length => length)].opposite()
-  @refute(known, supposed)
+  easiest = lengths.find_min_by(length => length) else panic("some fact is pending")
+  @refute(known, pending[easiest].opposite())
 }
 
 // Supposes a nose, and argues from it to a clash.
@@ -382,7 +452,7 @@ fn Search.refute(edit self, known: Worlds, supposed: Fact) -> Step {
 
 fn Search.steps_to_clash(edit self, start: Worlds) -> List<Step> {
   proved require start.is_list_of_facts() and rules_out(@statements, start)
-  decreases (start.count(), 1)
+  decreases (start.count(), 2)
 
   claim @statements == old @statements and @clues == old @clues
   claim is_sound(result, @statements, start.facts()) and ends_in_clash(result)
@@ -395,11 +465,7 @@ fn Search.steps_to_clash(edit self, start: Worlds) -> List<Step> {
       known.agree_on(fact) == (start.agree_on(fact) or all_conclusions(steps).has(fact))
     }
 
-    step: Step = match @plan(known).tactic {
-      :use_clue(clue) => clue.step(known) else panic("a plan only uses a clue that helps")
-      :suppose(fact) => @refute(known, fact)
-    }
-
+    step = @take_step(known, @plan(known).tactic)
     proof soundness.one_more_step(steps, @statements, start.facts(), step, known.facts())
     known = learn(known, step.found())
     steps.push(step)
@@ -446,6 +512,20 @@ fn Search.plan(edit self, known: Worlds) -> Plan {
   }
 
   proof if options.is_empty() { worlds.only_one_is_left(known) }
+  prove if options.is_empty() {
+    every clue in @clues {
+      if clue.quoted.size == 1 {
+        any world: Assignment { known.has(world) and clue.allowed.has(world) }
+      }
+    }
+  }
+
+  prove if options.is_empty() {
+    every statement in @statements {
+      any world: Assignment { known.has(world) and statement.allows(world) }
+    }
+  }
+
   best = options.min_by(plan => plan.length) else panic("no consistent assignment is left here")
   @plans[known] = best
   best

@@ -170,8 +170,7 @@ fn Session.say_why(edit self, seat: Seat) {
   if @duel.act.stage.verdict(seat) is some(nose) {
     fact = Fact { seat, nose }
     @say("Here's why {narration.clause([fact])}:")
-    steps = deduction.steps_behind(@argument, fact, proof_only(@duel.act.stage.statements))
-    @say_lines(narration.narrate(steps))
+    @say_lines(narration.narrate(deduction.explain_nose(@duel.act.stage, @argument, fact)))
     return
   }
 
