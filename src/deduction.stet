@@ -2,8 +2,8 @@
 part routes
 
 import ./cards { Card, Statement }
-import ./puppets { Assignment, Fact, all_hold, assignment_count, nose_of, seat_count }
-import ./soundness { all_conclusions, conclusions, ends_in_clash, follows, is_sound }
+import ./puppets { Assignment, Fact, Nose, all_hold, assignment_count, nose_of, seat_count }
+import ./soundness { all_conclusions, are_countable, conclusions, ends_in_clash, follows, is_sound }
 import ./stage { Stage, all_allow, can_all_stand, is_among, is_consistent, rules_out }
 import ./worlds { Worlds }
 
@@ -223,10 +223,10 @@ fn forced_facts(stage: Stage) -> List<Fact> {
 // What one step can quote, with the assignments that it allows and those that make it true.
 type Clue { quoted: List<Statement>, allowed: Worlds, true_in: Worlds }
   claim every world: Assignment { @allowed.has(world) == all_allow(@quoted, world) }
-  claim not @quoted.is_empty()
+  claim @quoted.size == 1 or are_countable(@quoted)
 
 fn Clue.new(quoted: [Statement]) -> Clue {
-  proved require not quoted.is_empty()
+  proved require quoted.size == 1 or are_countable(quoted)
 
   claim result.quoted == quoted
 
@@ -254,6 +254,7 @@ fn Clue.read(self, known: Worlds) -> Reading {
     narrowed.is_list_of_facts() and narrowed.is_within(known) and narrowed != known
   }
 
+  claim result == :nothing_new or @is_usable(known)
   claim (result == :clashes)
     == (@is_usable(known)
       and every world: Assignment { not (known.has(world) and @allowed.has(world)) })
@@ -295,6 +296,16 @@ fn Clue.step(self, known: Worlds) -> Step? {
     :clashes => :clash(@quoted, @facts_needed(known, reading => reading == :clashes))
     :narrows_to(narrowed) => {
       found = narrowed.facts().filter(fact => known.agreed_nose(fact.seat) is none)
+
+      // The prover can find this by itself, but only after a long search.
+      prove any fact in found { not known.agree_on(fact) } by {
+        prove every fact: Fact {
+          narrowed.agree_on(fact) == (known.agree_on(fact) or found.has(fact))
+        }
+
+        prove if found.is_empty() { known.is_within(narrowed) }
+      }
+
       given = @facts_needed(known, reading => {
         reading is :narrows_to(rest) and rest.is_within(worlds.given(found))
       })
@@ -310,10 +321,16 @@ fn Clue.facts_needed(self, known: Worlds, is_enough: fn(Reading) -> Bool) -> Lis
 
   claim every fact in result { known.agree_on(fact) }
   claim is_enough(@read(worlds.given(result)))
+  claim if @is_usable(known) { soundness.can_be_one_step(@quoted, result) }
 
   var needed = known.facts()
   proof worlds.rebuilt_from_facts(known)
   for fact in known.facts() {
+    invariant every statement in @quoted, nose: Nose {
+      own = Fact { seat: statement.speaker, nose }
+      if known.agree_on(own) { needed.has(own) }
+    }
+
     others = needed.filter(other => other != fact)
     is_speaker = @quoted.any(statement => statement.speaker == fact.seat)
     if not is_speaker and is_enough(@read(worlds.given(others))) { needed = others }
@@ -374,7 +391,7 @@ fn Search.new(statements: [Statement]) -> Search {
 
 // Each two or three different counting cards, with their speakers from left to right.
 fn groups_to_count(statements: [Statement]) -> List<List<Statement>> {
-  claim every group in result { not group.is_empty() and is_among(group, statements) }
+  claim every group in result { are_countable(group) and is_among(group, statements) }
 
   counting = Card.all
     .filter(card => card.is_counting())

@@ -148,7 +148,7 @@ fn read_count(text: Str) -> Step {
     quoted.append(cards)
   }
 
-  expect quoted.size is 2 | 3
+  expect quoted.size is 2 | 3 and quoted.all(statement => statement.card.words.contains(" of us "))
   limits = count.replace(" of the six", "").replace(" and ", ", ").split_text(", ").map(read_limit)
   if ending == "No number of liars fits." {
     expect limits == quoted.map(statement => numbers_left_by([statement], speakers))

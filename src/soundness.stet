@@ -22,16 +22,30 @@ pub spec fn follows_from(step: Step, statements: [Statement], known: [Fact]) -> 
   match step {
     :infer(quoted, given, found) => {
       quoted == statements
+        and can_be_one_step(quoted, given)
         and (every fact in given { known.has(fact) })
         and implies(statements, given, found)
     }
     :clash(quoted, given) => {
       quoted == statements
+        and can_be_one_step(quoted, given)
         and (every fact in given { known.has(fact) })
         and is_impossible(statements, given)
     }
     :refute(_, _) => false
   }
+}
+
+// A step takes in one statement, or else counting cards whose speakers' noses it cites.
+pub spec fn can_be_one_step(quoted: [Statement], given: [Fact]) -> Bool {
+  quoted.size == 1
+    or (are_countable(quoted) and every statement in quoted {
+      any fact in given { fact.seat == statement.speaker }
+    })
+}
+
+pub spec fn are_countable(statements: [Statement]) -> Bool {
+  2 <= statements.size <= 3 and every statement in statements { statement.card.is_counting() }
 }
 
 pub spec fn implies(statements: [Statement], given: [Fact], found: [Fact]) -> Bool {
