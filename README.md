@@ -37,8 +37,9 @@ all that a liar says is false. Left and right are as you see them. The ends of t
 so Ada can't take a card that speaks of her left, nor Fay one that speaks of her right.
 
 You get a point for each of your puppets that must be honest, and each of your rival's that must be
-lying. A card that would leave no consistent assignment is refused, and you try again. If no puppet
-can take a card, such as "My own nose will grow", you may burn it to pass.
+lying. A card that would leave no consistent assignment is refused. You're shown the smallest
+conflict, and you try again. If no puppet can take a card, such as "My own nose will grow", you may
+burn it to pass.
 
 An act ends when every nose is decided or the cards run out. Then you change sides and replay the
 same deal. The higher total wins.
@@ -52,6 +53,20 @@ same deal. The higher total wins.
 | Enter or `next` | begin the second act |
 | `stage`, `help`, `quit` | see the stage again, read the rules, or leave |
 
+## How long an explanation is
+Most take a few lines. The counting cards are "At least four of us are honest", "At least four of us
+lie" and "Exactly three of us lie". One step can use two or three of them together, once their
+speakers' noses are known or supposed:
+
+    - Ada lies, so Ada's "At least four of us lie" and "Exactly three of us lie"
+      are both false. So at most two of the six lie. As Ada and Eli lie, Cy, Dot
+      and Fay are honest.
+
+There's no limit on the length, and in random play about one explanation in a hundred runs over 24
+lines. Nearly all of those set a counting card against cards that don't count, such as "My two
+neighbors' noses match". That still goes case by case, and can take 70 lines. `why` can also run
+long with no counting card at all, when it goes back through many turns.
+
 ## What's proved
 The referee:
 - A puppet is called honest or lying exactly when every consistent assignment agrees, and no
@@ -60,7 +75,7 @@ The referee:
   exactly when it would leave no consistent assignment, and then as a contradiction. Any other
   refusal names a rule that the move really breaks. A refused move changes nothing.
 - The statements blamed for a refusal are the refused card and some from the stage. They conflict,
-  and wouldn't with any one of them left out.
+  and no smaller set of the stage's statements and the refused card does.
 - A turn uses up the card that was played, and every other card stays in the hand that held it.
 - A side's points in an act are its puppets that must be honest, plus the rival's that must be
   lying. No move lowers them.
@@ -77,23 +92,30 @@ The duel:
 
 The explanations ([src/soundness.stet](src/soundness.stet) says what "sound" means):
 - At every turn, the game holds a sound argument for all the noses that are forced, and for no
-  others. Each step follows from one statement on the stage and from noses that were found or
-  supposed before it, and each supposition ends in a clash.
-- The part of it that's picked out for `why` is sound by itself, and reaches the nose in question.
+  others. Each step follows from the statements on the stage that it quotes, and from noses that
+  were found or supposed before it. Each supposition ends in a clash.
+- A step quotes one statement, or else two or three counting cards whose speakers' noses it cites.
+- The argument for `why` is sound by itself, and reaches the nose in question.
 - Each contradiction has a sound argument from the blamed statements to a clash.
 - The search for these arguments always ends with one, unless it runs out of stack or memory.
 
-The proofs take as given which puppets each card fits, and which assignments it allows. They stop
-before any text is read or written, and don't show that the rest of the program never crashes.
+The proofs take as given which puppets each card fits, which assignments it allows, and which cards
+are counting cards. They stop before any text is read or written, and don't show that the rest of
+the program never crashes.
 
 ## What's only tested
 - That each card means what its words say, fits just the puppets with the neighbors it names, and is
   true from an honest puppet and false from a liar. A test checks every card in every seat against
   all 64 assignments.
-- The English of the explanations. Each step that any card can give, in any seat and whatever is
-  known, is read back from its sentences, and has to say the same. Suppositions are read back in
-  generated games. That an explanation leaves out what it doesn't need is only tested by examples,
-  and nothing limits its length.
+- The English of the explanations. Each step that any card or group of counting cards can give, in
+  any seats and whatever is known, is read back from its sentences, and has to say the same.
+  Suppositions are read back in generated games.
+- That an explanation counts wherever that's shorter. In generated acts, each refusal has as few
+  steps as a plain search finds, and so does every explanation once two counting cards are on the
+  stage. Otherwise, that one leaves out what it doesn't need is only tested by examples.
+- The order of a refusal's statements, and the choice between equally small conflicts. In generated
+  duels, they're compared with a search of every set.
+- That the rules on the screen say which puppets can't take which cards, for every card and seat.
 - That the screen shows what the referee decided. In generated duels, a spectator with its own tally
   checks the noses, statements, hands, names, points, refusals, explanations and result, and that
   the computer takes its own turns and no others.
