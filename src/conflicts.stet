@@ -89,12 +89,9 @@ proof fn with_or_without_the_oldest(
   } by {
     others = chosen.filter(statement => statement != statements[0])
     prove is_among(others, statements[1..])
-    if chosen.has(statements[0]) {
-      prove others.size < chosen.size
-      prove not rules_out(others, left)
-    } else {
-      prove is_among(chosen, statements[1..])
-    }
+
+    // A set that has the oldest statement has one place fewer for the later ones.
+    prove if chosen.has(statements[0]) { others.size < chosen.size and not rules_out(others, left) }
   }
 }
 
@@ -105,6 +102,5 @@ proof fn the_smallest_has_none_to_spare(conflict: [Statement], statements: [Stat
 
   prove every at in 0..conflict.size { can_stand_without(conflict, at) } by {
     prove is_among(conflict.without(at), statements)
-    prove can_all_stand(conflict.without(at))
   }
 }

@@ -138,6 +138,9 @@ fn argue(stage: Stage, explained: [Fact], wanted: [Fact]) -> List<Step> {
 
   var search = Search.new(stage.statements), known = worlds.given(explained), steps = List<Step>()
   var goal = Goal { wanted, forced: forced_facts(stage) }
+
+  // Without this, the proof takes a long search.
+  proof forced_noses_are_possible(stage, explained, known)
   while not goal.is_reached(known) {
     decreases known.count()
     invariant is_sound(steps, stage.statements, explained) and known.is_list_of_facts()
@@ -169,7 +172,20 @@ fn argue(stage: Stage, explained: [Fact], wanted: [Fact]) -> List<Step> {
     steps.push(step)
   }
 
+  // Each wanted puppet's nose is known, and it can't be the wrong one.
+  proof forced_noses_are_possible(stage, wanted, known)
   steps
+}
+
+// The stage has a consistent assignment, so whatever keeps all of those keeps one with these noses.
+proof fn forced_noses_are_possible(stage: Stage, facts: [Fact], known: Worlds) {
+  require every fact in facts { stage.forces(fact.seat, fact.nose) }
+  require every world: Assignment {
+    if is_consistent(stage.statements, world) { known.has(world) }
+  }
+
+  claim not known.is_empty()
+  claim every fact in facts { known.is_open(fact.seat) or known.agree_on(fact) }
 }
 
 // Argues from nothing to a clash.
@@ -231,9 +247,7 @@ fn Clue.new(quoted: [Statement]) -> Clue {
   claim result.quoted == quoted
 
   var allowed = worlds.all, true_in = worlds.all
-  for at, statement in quoted {
-    invariant every world: Assignment { allowed.has(world) == all_allow(quoted[..at], world) }
-
+  for statement in quoted {
     allowed = allowed.intersection(worlds.matching(world => statement.allows(world)))
     true_in = true_in.intersection(worlds.matching(world => statement.is_true(world)))
   }
@@ -345,7 +359,8 @@ spec fn Step.gets_further(self, known: Worlds) -> Bool {
 
 type Tactic = use_clue(Clue) | suppose(Fact)
 
-// The first step of the shortest way to a clash, and the number of sentences in all of it.
+// The first step of the shortest way to a clash or a goal, and the number of sentences in all of
+// it.
 type Plan { tactic: Tactic, length: Int }
 
 // There are only 3^6 things that could be known, so it tries them all and remembers each plan.
@@ -477,6 +492,8 @@ fn Search.steps_to_clash(edit self, start: Worlds) -> List<Step> {
   var known = start, steps = List<Step>()
   while steps.last() is not some(:clash(_, _)) {
     decreases if ends_in_clash(steps) { 0 } else { 1 + known.count() }
+
+    // There's still a clash to be found.
     invariant known.count() <= start.count() and rules_out(@statements, known)
     invariant every fact: Fact {
       known.agree_on(fact) == (start.agree_on(fact) or all_conclusions(steps).has(fact))
@@ -513,6 +530,8 @@ fn Search.plan(edit self, known: Worlds) -> Plan {
 
   for seat in 0..seat_count {
     invariant every option in options { option.suits(@clues, known) }
+
+    // There's always an option while any nose is open.
     invariant not options.is_empty() or every earlier in 0..seat { not known.is_open(earlier) }
 
     if known.agreed_nose(seat) is not none { continue }
