@@ -9,7 +9,10 @@ fn honest(seat: Seat) -> Fact { Fact { seat, nose: :honest } }
 
 fn lying(seat: Seat) -> Fact { Fact { seat, nose: :lying } }
 
-test "every forced nose and every refusal has a sound argument" (offers: List<(Seat, Card)>) {
+// An act has only eight cards, and the search for the smallest conflict relies on there being few.
+type Offers = List<(Seat, Card)> where it.size <= 40
+
+test "every forced nose and every refusal has a sound argument" (offers: Offers) {
   var stage = Stage.new(), known = List<Fact>(), argument = List<Step>()
   for (speaker, card) in offers {
     if not card.fits(speaker) { continue }
