@@ -15,6 +15,12 @@ None.
    statements that it quotes and the noses found or supposed before it.
 6. I'm never stuck without a move, and every duel ends.
 7. Neither player gets the better deal.
+8. Trying and hinting never change the stage, the hands, the points, whose turn it is, or any later
+   explanation or computer's move.
+9. A rehearsal tells what those moves would really do.
+10. A hint's moves are legal and reach the lead that it names, and no other move guarantees more.
+11. The winner's margin is exactly what the loser gave away minus what the winner did. In a draw the
+    sums are equal.
 
 ## Other rules that a player would notice
 - A deal is eight different cards from a deck of twenty. Nobody draws more.
@@ -36,6 +42,17 @@ None.
 - Against the computer, the person is Red in the first act. The levels look 1, 2, 4 and 8 turns
   ahead, so the best result against `perfect` is a draw. The default is `normal`.
 - Equal totals are a draw.
+- A rehearsal stops at the first move that would be refused or would come after the act's end. It
+  gives the usual reason, counts rehearsed statements as played, and doesn't advise burning.
+- A `try` with no moves, or with a part that isn't a move, rehearses nothing and gets advice, even
+  at the interval. Any other `try` or `hint` at the interval gets `This act is over.`
+- Of equally good moves, the coach takes the lowest card number, then the leftmost puppet. The level
+  doesn't affect it.
+- The review comes between the last score and the result, and never at the interval or on `quit`.
+  Its turns count from 1 in each act, for both sides. If nobody gave anything away, it says so in
+  place of its heading and list.
+- The review counts the turns on which each person had a hint, if there were any. Asking twice in a
+  turn counts once, and asking at the interval doesn't count.
 - The same seed, level and moves give the same game. The seed is printed before the first act, and
   again at the end or on `quit`.
 - Commands ignore case, and any beginning of a puppet's name will do. A mistake costs no turn.
