@@ -1,13 +1,30 @@
 // Reads the lines that a player types.
-import ./act { hand_size }
+import ./act { Move, hand_size }
+import ./cards { Card }
 import ./puppets { Seat, name_of, seat_count }
 
 // A card keeps the number that it was dealt with, however many others have been played.
 pub type CardNumber = Int where 1 <= it <= hand_size
 
+// A move as it's typed. Which card it means depends on whose turn it is.
+pub type TypedMove = give(CardNumber, Seat) | burn(CardNumber)
+
+pub fn TypedMove.number(self) -> CardNumber {
+  match self {
+    :give(number, _) | :burn(number) => number
+  }
+}
+
+pub fn TypedMove.with_hand(self, dealt: [Card; hand_size]) -> Move {
+  match self {
+    :give(number, seat) => :give(dealt[number - 1], seat)
+    :burn(number) => :burn(dealt[number - 1])
+  }
+}
+
 pub type Command =
-  | give(CardNumber, Seat)
-  | burn(CardNumber)
+  | move(TypedMove)
+  | rehearse(List<TypedMove>)
   | why(Seat)
   | ways
   | next
@@ -19,6 +36,7 @@ pub table Mistake | advice: Str {
   unknown_command | "I didn't follow that. Type a card and a puppet, as in \"2 Cy\", or \"help\"."
   no_such_card    | "The cards are numbered 1 to 4."
   no_such_puppet  | "The puppets are Ada, Bo, Cy, Dot, Eli and Fay, or A to F for short."
+  try_what        | "List the moves to rehearse, as in \"try 3 Cy, 2 Bo\"."
   why_whom        | "Name a puppet, as in \"why Cy\"."
 }
 
@@ -33,12 +51,22 @@ pub fn parse(line: Str) -> Command {
     ["stage"] => :stage
     ["help"] | ["?"] => :help
     ["quit"] => :quit
+    ["try", ..] => {
+      parts = lowered.trim().trim_prefix("try").split(',').list()
+      :rehearse(parts.map(part => parse_move(part, :try_what)))
+    }
+    else => :move(parse_move(lowered, :unknown_command))
+  }
+}
+
+fn parse_move(text: Str, if_not_a_move: Mistake) -> TypedMove {
+  match text.words().list() {
     ["burn", card] => :burn(parse_card(card))
     ["give", card, puppet] | ["give", card, "to", puppet] => {
       :give(parse_card(card), parse_puppet(puppet))
     }
     [card, puppet] if card.to_int() is not none => :give(parse_card(card), parse_puppet(puppet))
-    else => fail Mistake.unknown_command
+    else => fail if_not_a_move
   }
 }
 

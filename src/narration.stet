@@ -30,23 +30,27 @@ pub fn narrate(steps: [Step], indent: Str = "  ") -> List<Text> {
   lines
 }
 
+pub type Mood = real | rehearsed
+
 // Such as "Ada and Cy are honest and Bo lies".
-pub fn clause(facts: [Fact]) -> Text {
+pub fn clause(facts: [Fact], mood: Mood = :real) -> Text {
   var parts = List<Text>()
   for nose in Nose.all {
     seats = facts.filter(fact => fact.nose == nose).map(fact => fact.seat)
     names = seats.sorted().map(seat => Text(name_of(seat)))
-    if not names.is_empty() { parts.push("{listed(names)} {verb(nose, names.size)}") }
+    if not names.is_empty() { parts.push("{listed(names)} {verb(mood, nose, names.size)}") }
   }
 
   parts.join(if facts.size > 2 { ", while " } else { " and " })
 }
 
-table verb(nose: Nose, puppet_count: Int) -> Str {
-  :honest | 1 => "is honest"
-  :honest | _ => "are honest"
-  :lying  | 1 => "lies"
-  :lying  | _ => "lie"
+table verb(mood: Mood, nose: Nose, puppet_count: Int) -> Str {
+  :real      | :honest | 1 => "is honest"
+  :real      | :honest | _ => "are honest"
+  :real      | :lying  | 1 => "lies"
+  :real      | :lying  | _ => "lie"
+  :rehearsed | :honest | _ => "would be honest"
+  :rehearsed | :lying  | _ => "would lie"
 }
 
 fn listed(names: [Text]) -> Text {

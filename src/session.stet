@@ -1,6 +1,6 @@
 // The conversation with the players: each line that's typed gets some lines in reply.
 import ./act { Deal, Move, Refusal, Troupe }
-import ./commands { CardNumber, Command }
+import ./commands { CardNumber, Command, TypedMove }
 import ./deduction { Step }
 import ./drawing
 import ./duel { Duel, Player }
@@ -29,12 +29,15 @@ const rules = """
 const command_list = """
     2 Cy     give your card 2 to Cy ("2 c" will do)
     burn 2   throw away card 2, if no puppet can take it
+    try      rehearse moves for both sides in turn, as in "try 3 Cy, 2 Bo"
     why Cy   explain Cy's nose, or why it's undecided
     ways     list the consistent assignments
     stage    show the stage again
     help     show the rules and commands
     quit     leave the theater
   """
+
+const act_is_over = "This act is over."
 
 pub type Session {
   seed: Int,
@@ -83,10 +86,12 @@ pub fn Session.quit(edit self) {
 }
 
 fn Session.obey(edit self, command: Command) {
-  hand = @duel.deal.hand(@duel.act.turn())
   match command {
-    :give(number, seat) => @attempt(:give(hand[number - 1], seat), number)
-    :burn(number) => @attempt(:burn(hand[number - 1]), number)
+    :move(typed) => @attempt(typed)
+    :rehearse(moves) => {
+      @say_lines(@rehearsal(moves))
+      @prompt()
+    }
     :why(seat) => {
       @say_why(seat)
       @prompt()
@@ -118,9 +123,18 @@ fn Session.begin_act(edit self) {
   @show_position()
 }
 
-fn Session.attempt(edit self, move: Move, number: CardNumber) {
+fn Session.move_for(self, typed: TypedMove) -> Move {
+  typed.with_hand(@duel.deal.hand(@duel.act.turn()))
+}
+
+fn Session.attempt(edit self, typed: TypedMove) {
+  move = @move_for(typed)
   @play(move) catch refusal {
-    @say_refusal(refusal, move, number)
+    @say_refusal(refusal, typed.number())
+    if refusal is :contradiction(_) and @duel.act.can_burn(move.card()) {
+      @say("No puppet can take this card, so you may pass with \"burn {typed.number()}\".")
+    }
+
     @prompt()
     return
   }
@@ -139,14 +153,7 @@ fn Session.play(edit self, move: Move) {
   claim if fails Refusal.contradiction(culprits) { not can_all_stand(culprits) }
 
   mover = @duel.act.turn().title
-  spec before = @duel.act.stage.statements
-  @duel.play(move)
-  explained = deduction.found_by(@argument)
-  steps = deduction.explain_forced(@duel.act.stage, explained)
-  proof soundness.still_sound(@argument, before, [], @duel.act.stage.statements, [])
-  proof soundness.joined(@argument, steps, @duel.act.stage.statements, [])
-  @argument.extend(steps)
-
+  steps = @take_turn(move)
   @say("")
   @say(match move {
     :give(card, seat) => "{mover} gives {name_of(seat)} \"{card.words}.\""
@@ -154,6 +161,20 @@ fn Session.play(edit self, move: Move) {
   })
 
   @say_new_noses(steps)
+}
+
+// Returns the argument for the noses that the move forces, or fails with a Refusal.
+fn Session.take_turn(edit self, move: Move) -> List<Step> {
+  claim if fails Refusal.contradiction(culprits) { not can_all_stand(culprits) }
+
+  spec before = @duel.act.stage.statements
+  @duel.play(move)
+  explained = deduction.found_by(@argument)
+  steps = deduction.explain_forced(@duel.act.stage, explained)
+  proof soundness.still_sound(@argument, before, [], @duel.act.stage.statements, [])
+  proof soundness.joined(@argument, steps, @duel.act.stage.statements, [])
+  @argument.extend(steps)
+  steps
 }
 
 fn Session.say_new_noses(edit self, steps: [Step]) {
@@ -164,6 +185,50 @@ fn Session.say_new_noses(edit self, steps: [Step]) {
 
   @say("Now we know that {narration.clause(deduction.found_by(steps))}:")
   @say_lines(narration.narrate(steps))
+}
+
+// The moves are really played, but in a copy of the session, of which only the words are kept.
+fn Session.rehearsal(self, moves: [TypedMove]) -> List<Text> {
+  if @duel.act.is_over() { return [act_is_over] }
+
+  var trial = Session { ..self, output: [] }
+  for typed in moves {
+    trial.rehearse(trial.move_for(typed)) catch refusal {
+      if refusal is not :contradiction(_) { trial.say("") }
+      if refusal is :act_is_over {
+        trial.say("The act would be over by then.")
+      } else {
+        trial.say_refusal(refusal, typed.number())
+      }
+
+      break
+    }
+  }
+
+  trial.say("")
+  trial.say("That was only a rehearsal.")
+  trial.take_output()
+}
+
+fn Session.rehearse(edit self, move: Move) {
+  claim if fails Refusal.contradiction(culprits) { not can_all_stand(culprits) }
+
+  mover = @duel.act.turn().title
+  steps = @take_turn(move)
+  @say("")
+  @say(match move {
+    :give(card, seat) => "{mover} would give {name_of(seat)} \"{card.words}.\""
+    :burn(card) => "{mover} would burn \"{card.words}.\""
+  })
+
+  if steps.is_empty() {
+    @say("No new nose would be forced.")
+  } else {
+    @say("Then {narration.clause(deduction.found_by(steps), :rehearsed)}:")
+    @say_lines(narration.narrate(steps))
+  }
+
+  @say("That would make it Red {@duel.act.points(:red)}, Blue {@duel.act.points(:blue)}.")
 }
 
 fn Session.say_why(edit self, seat: Seat) {
@@ -188,11 +253,11 @@ fn Session.say_ways(edit self) {
   @say_lines(drawing.assignments(ways))
 }
 
-fn Session.say_refusal(edit self, refusal: Refusal, move: Move, number: CardNumber) {
+fn Session.say_refusal(edit self, refusal: Refusal, number: CardNumber) {
   proved require if refusal is :contradiction(culprits) { not can_all_stand(culprits) }
 
   match refusal {
-    :act_is_over => @say("This act is over.")
+    :act_is_over => @say(act_is_over)
     :not_in_hand => @say("You've already used card {number}.")
     :missing_neighbor => @say("That card speaks of a neighbor that this puppet doesn't have.")
     :still_playable => @say("A puppet could still take card {number}, so you can't burn it.")
@@ -202,9 +267,6 @@ fn Session.say_refusal(edit self, refusal: Refusal, move: Move, number: CardNumb
       @say_lines(drawing.speeches(culprits))
       @say("Here's why:")
       @say_lines(narration.narrate(deduction.explain_conflict(culprits)))
-      if @duel.act.can_burn(move.card()) {
-        @say("No puppet can take this card, so you may pass with \"burn {number}\".")
-      }
     }
   }
 }

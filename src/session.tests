@@ -293,3 +293,101 @@ test "a count can use the cards of two speakers" {
     "",
   ]
 }
+
+fn Session.after(take self, lines: [Text]) -> Session {
+  for line in lines { @respond(line) }
+  _ = @take_output()
+  self
+}
+
+test "a rehearsal says what each move would do, and leaves the game as it was" {
+  var session = Session.new(12, each(none, some(Level.normal))).after([])
+  before = copy session
+  expect session.reply_to("try 3 Cy, give 2 to b") == [
+    "",
+    `Red would give Cy "My nose matches my left neighbor's."`,
+    "Then Bo would be honest:",
+    `  - If Cy is honest, "My nose matches my left neighbor's" is true, and if not,`,
+    `    it's false. Either way, Bo is honest.`,
+    "That would make it Red 0, Blue 1.",
+    "",
+    `Blue would give Bo "Everyone to my right lies."`,
+    "Then Cy, Dot, Eli and Fay would lie:",
+    `  - Bo is honest, so "Everyone to my right lies" is true. So Cy, Dot, Eli and`,
+    `    Fay lie.`,
+    "That would make it Red 2, Blue 3.",
+    "",
+    "That was only a rehearsal.",
+    "Your move, Red?",
+  ]
+  expect session == before and session.duel.act.hand(:red).size == 4
+  expect session.reply_to("ways")[0].starts_with("64 consistent assignments")
+  expect session.reply_to("why Bo")[0].starts_with("Bo is undecided")
+}
+
+// The lines that aren't blank or part of an argument or a list.
+fn headlines(reply: [Text]) -> List<Text> {
+  reply.filter(line => not line.is_empty() and not line.starts_with(" "))
+}
+
+test "a rehearsal stops at a conflict, which counts its statements as played" {
+  var session = Session.new(27, none).after(["2 a"])
+  reply = session.reply_to("try 1 a, 3 a, 2 b")
+  expect headlines(reply) == [
+    `Blue would give Ada "At least four of us lie."`,
+    "Then Ada would lie:",
+    "That would make it Red 0, Blue 1.",
+    "Refused! No assignment of noses is consistent with:",
+    "Here's why:",
+    "That was only a rehearsal.",
+    "Your move, Blue?",
+  ]
+  expect reply.filter(line => line.starts_with("  Ada:")) == [
+    `  Ada: "At least four of us are honest."`,
+    `  Ada: "At least four of us lie."`,
+    `  Ada: "Exactly three of us lie."`,
+  ]
+  expect session.duel.act.stage.statements.size == 1
+}
+
+test "a try that isn't all moves gets advice, and rehearses nothing" {
+  expect last_reply(12, [each("try", "try 3 Cy,", "try why Cy")])
+    == [`List the moves to rehearse, as in "try 3 Cy, 2 Bo".`, "Your move, Red?"]
+  expect last_reply(12, ["try 3 Cy, 9 Bo"]) == ["The cards are numbered 1 to 4.", "Your move, Red?"]
+}
+
+test "a rehearsed move is refused for its usual reason, or because the act would be over" {
+  ending: List<Text> = ["That was only a rehearsal.", "Your move, Red?"]
+  expect headlines(last_reply(12, ["try burn 1"]))
+    == ["A puppet could still take card 1, so you can't burn it."] + ending
+  expect headlines(last_reply(12, ["try 3 Cy, 2 Bo, 3 Bo"]))[5..]
+    == ["That would make it Red 2, Blue 3.", "You've already used card 3."] + ending
+  expect headlines(last_reply(12, ["try 3 Cy, 2 Bo, 1 Ada, 1 Bo"]))[8..]
+    == ["That would make it Red 3, Blue 3.", "The act would be over by then."] + ending
+}
+
+test "a rehearsal can burn a card, but doesn't advise it" {
+  expect headlines(last_reply(sample_seed, ["3 f", "try 1 d"])) == [
+    "Refused! No assignment of noses is consistent with:",
+    "Here's why:",
+    "That was only a rehearsal.",
+    "Your move, Blue?",
+  ]
+  expect last_reply(sample_seed, ["3 f", "try burn 1"])[1..4] == [
+    `Blue would burn "My own nose will grow."`,
+    "No new nose would be forced.",
+    "That would make it Red 0, Blue 0.",
+  ]
+}
+
+test "there's nothing to rehearse at the interval" {
+  expect last_reply(sample_seed, opening + ["3 f", "try 3 a"])
+    == ["This act is over.", "That's the end of act 1. Press Enter to change sides."]
+}
+
+test "a rehearsal of the duel's last move doesn't end it" {
+  var session = session_after(opening + ["3 f", ""] + opening)
+  expect session.reply_to("try 3 f").last_items(2)
+    == ["That was only a rehearsal.", "Your move, Red?"]
+  expect not session.is_finished()
+}
