@@ -49,6 +49,7 @@ same deal. The higher total wins.
 | `2 Cy`, `2 c` or `give 2 to Cy` | give your card 2 to Cy |
 | `burn 2` | throw away a card that no puppet can take |
 | `try 3 Cy, 2 Bo` | rehearse some moves, for both sides in turn, without playing them |
+| `hint` | see the best move, and best play from it to the end of the act |
 | `why Cy` | see why Cy's nose is forced, or a consistent assignment each way |
 | `ways` | list the consistent assignments |
 | Enter or `next` | begin the second act |

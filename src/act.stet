@@ -41,6 +41,11 @@ pub fn Deal.hand(self, troupe: Troupe) -> [Card; hand_size] {
   if troupe == :red { @red } else { @blue }
 }
 
+// The number that a player types for a card. No card is dealt twice.
+pub fn Deal.number_of(self, card: Card) -> Int {
+  1 + (@red.find(card) else @blue.find(card) else panic("that card wasn't dealt"))
+}
+
 pub type Move = give(Card, Seat) | burn(Card)
 
 pub fn Move.card(self) -> Card {
@@ -219,3 +224,5 @@ pub fn Act.points(self, troupe: Troupe) -> Int {
 
   points
 }
+
+pub fn Act.lead(self, troupe: Troupe) -> Int { @points(troupe) - @points(troupe.rival()) }

@@ -25,6 +25,7 @@ pub fn TypedMove.with_hand(self, dealt: [Card; hand_size]) -> Move {
 pub type Command =
   | move(TypedMove)
   | rehearse(List<TypedMove>)
+  | hint
   | why(Seat)
   | ways
   | next
@@ -47,6 +48,7 @@ pub fn parse(line: Str) -> Command {
     [] | ["next"] => :next
     ["why", puppet] => :why(parse_puppet(puppet))
     ["why"] => fail Mistake.why_whom
+    ["hint"] => :hint
     ["ways"] => :ways
     ["stage"] => :stage
     ["help"] | ["?"] => :help

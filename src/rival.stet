@@ -24,10 +24,17 @@ pub fn choose(act: Act, level: Level, seed: Int) -> Move {
 
   var moves = legal_moves(act), rng = random.stream(seed, act.cards_left())
   rng.shuffle(edit moves)
+  first_best(act, moves, level.turns_ahead)
+}
+
+// The first of these legal moves that gives the best lead after some turns, counting its own.
+pub fn first_best(act: Act, moves: [Move], turns: Int) -> Move {
+  claim moves.has(result)
+
   var best = moves[0], best_lead = -unreachable_lead
   for move in moves {
     after = act.after(move) catch _ { panic("a legal move is never refused") }
-    lead = -outlook(after, level.turns_ahead - 1, -best_lead)
+    lead = -outlook(after, turns - 1, -best_lead)
     if lead > best_lead {
       best = move
       best_lead = lead
@@ -37,7 +44,8 @@ pub fn choose(act: Act, level: Level, seed: Int) -> Move {
   best
 }
 
-fn legal_moves(act: Act) -> List<Move> {
+// They're in the order of the cards' numbers, and then of the puppets from left to right.
+pub fn legal_moves(act: Act) -> List<Move> {
   var moves = List<Move>()
   for card in act.hand(act.turn()) {
     moves.push(:burn(card))

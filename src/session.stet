@@ -1,5 +1,7 @@
 // The conversation with the players: each line that's typed gets some lines in reply.
 import ./act { Deal, Move, Refusal, Troupe }
+import ./advice
+import ./coach
 import ./commands { CardNumber, Command, TypedMove }
 import ./deduction { Step }
 import ./drawing
@@ -30,6 +32,7 @@ const command_list = """
     2 Cy     give your card 2 to Cy ("2 c" will do)
     burn 2   throw away card 2, if no puppet can take it
     try      rehearse moves for both sides in turn, as in "try 3 Cy, 2 Bo"
+    hint     show the best move, and best play to the end of the act
     why Cy   explain Cy's nose, or why it's undecided
     ways     list the consistent assignments
     stage    show the stage again
@@ -90,6 +93,10 @@ fn Session.obey(edit self, command: Command) {
     :move(typed) => @attempt(typed)
     :rehearse(moves) => {
       @say_lines(@rehearsal(moves))
+      @prompt()
+    }
+    :hint => {
+      @say_hint()
       @prompt()
     }
     :why(seat) => {
@@ -231,6 +238,11 @@ fn Session.rehearse(edit self, move: Move) {
   @say("That would make it Red {@duel.act.points(:red)}, Blue {@duel.act.points(:blue)}.")
 }
 
+fn Session.say_hint(edit self) {
+  if @duel.act.is_over() { return @say(act_is_over) }
+  @say_lines(advice.hint(@duel, coach.hint(@duel), @names()))
+}
+
 fn Session.say_why(edit self, seat: Seat) {
   if @duel.act.stage.verdict(seat) is some(nose) {
     fact = Fact { seat, nose }
@@ -333,6 +345,8 @@ fn Session.name(self, player: Player) -> Str {
     if player == :one { "you" } else { "the computer" }
   }
 }
+
+fn Session.names(self) -> [Text; 2] { [@name(:one), @name(:two)] }
 
 fn Session.name_of_troupe(self, troupe: Troupe) -> Text { @name(@duel.player_of(troupe)) }
 

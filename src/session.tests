@@ -391,3 +391,68 @@ test "a rehearsal of the duel's last move doesn't end it" {
     == ["That was only a rehearsal.", "Your move, Red?"]
   expect not session.is_finished()
 }
+
+test "the opening screen and the help both list try and hint" {
+  var session = Session.new(12, none)
+  for printed in [session.take_output(), session.reply_to("help")] {
+    expect printed.any(line => line.starts_with("  try "))
+    expect printed.any(line => line.starts_with("  hint "))
+  }
+}
+
+test "a hint is the same at every level, and its moves are ready to type" {
+  computer = each(none, some(Level.easy), some(:normal), some(:hard), some(:perfect))
+  var session = Session.new(12, computer)
+  hint = session.reply_to("hint")
+  expect hint == [
+    "Best for Red: 2 Bo. With best play, Red ends this act 2 ahead.",
+    "  try 2 Bo, 1 Dot, 1 Fay, 2 Ada, 3 Fay, burn 3, 4 Cy",
+    "Your move, Red?",
+  ]
+  rehearsal = headlines(session.reply_to(hint[1]))
+  expect rehearsal.count(line => line.starts_with("That would make it")) == 7
+  expect rehearsal.last_items(3)
+    == ["That would make it Red 4, Blue 2.", "That was only a rehearsal.", "Your move, Red?"]
+}
+
+test "a hint says so when even best play ends behind" {
+  expect last_reply(27, ["hint"]) == [
+    "Best for Red: 1 Bo. With best play, Red ends this act 2 behind.",
+    "  try 1 Bo, 4 Cy, 2 Ada, 1 Ada, 3 Bo, 2 Ada, 4 Fay, 3 Bo",
+    "Your move, Red?",
+  ]
+}
+
+test "there's no hint at the interval, and one in act 2 says who would win" {
+  var session = Session.new(12, :normal).after(["3 Fay"])
+  for _ in 0..2 {
+    expect session.reply_to("hint") == [
+      "Best for Red: 1 Bo. With best play, Red ends this act level.",
+      "  try 1 Bo, 1 Dot, 2 Bo",
+      "Your move, Red?",
+    ]
+  }
+
+  session = session.after(["1 Bo", "2 Bo"])
+  expect session.reply_to("hint")
+    == ["This act is over.", "That's the end of act 1. Press Enter to change sides."]
+  session.respond("")
+  expect session.reply_to("hint") == [
+    "Best for Blue: 1 Bo. With best play, Blue ends this act 2 behind.",
+    "  try 1 Bo, 1 Dot, 2 Cy, 2 Eli, burn 3, 4 Eli",
+    "Then the duel goes to the computer.",
+    "Your move, Blue?",
+  ]
+}
+
+// With seed 30, these leave Blue one move from the end of the duel.
+const almost_drawn: List<Text> = ["4 Eli", "1 Eli", "3 Dot", "3 Ada", "", "2 Bo", "1 Cy", "4 Ada"]
+
+test "a hint counts in the first act's points" {
+  expect last_reply(30, almost_drawn + ["hint"]) == [
+    "Best for Blue: 3 Eli. With best play, Blue ends this act 2 ahead.",
+    "  try 3 Eli",
+    "Then the duel is a draw.",
+    "Your move, Blue?",
+  ]
+}
