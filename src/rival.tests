@@ -1,6 +1,6 @@
 import ./act { Deal }
 import ./duel { Duel, Player }
-import ./puppets { Assignment, nose_of }
+import ./model { Model }
 
 // The mover's lead after a move, found by playing out every line under the referee.
 fn plain_lead(act: Act, move: Move, turns: Int) -> Int {
@@ -30,60 +30,6 @@ test "its move is as good as a plain search's" {
       act.play(rng.choice(legal_moves(act)) else panic("stuck"))
     }
   }
-}
-
-// An act as its mover sees it. Unlike the referee, it's quick enough to search from the first turn.
-type Model { ways: List<Assignment>, mover: Troupe, mine: List<Card>, theirs: List<Card> }
-
-fn Model.of(act: Act) -> Model {
-  Model {
-    ways: act.stage.consistent_assignments(),
-    mover: act.turn(),
-    mine: act.hand(act.turn()),
-    theirs: act.hand(act.turn().rival()),
-  }
-}
-
-fn Model.lead(self) -> Int {
-  var lead = 0
-  for seat in 0..seat_count {
-    nose = nose_of(@ways[0], seat)
-    if @ways.all(way => nose_of(way, seat) == nose) {
-      lead += if scorer(seat, nose) == @mover { 1 } else { -1 }
-    }
-  }
-
-  lead
-}
-
-// The assignments that are left by each way of using a card.
-fn Model.outcomes(self, card: Card) -> List<List<Assignment>> {
-  var outcomes = List<List<Assignment>>()
-  for speaker in 0..seat_count {
-    if not card.fits(speaker) { continue }
-    left = @ways.filter(way => Statement { speaker, card }.allows(way))
-    if not left.is_empty() { outcomes.push(left) }
-  }
-
-  if outcomes.is_empty() { [@ways] } else { outcomes }
-}
-
-// Whether the mover can be this far ahead after some more turns, whatever the rival does.
-fn Model.can_lead_by(self, goal: Int, turns: Int) -> Bool {
-  if turns == 0 or @mine.is_empty() or @ways.size == 1 { return @lead() >= goal }
-  @mine.any(card => {
-    kept = @mine.filter(other => other != card)
-    @outcomes(card).any(ways => {
-      next = Model { ways, mover: @mover.rival(), mine: @theirs, theirs: kept }
-      not next.can_lead_by(1 - goal, turns - 1)
-    })
-  })
-}
-
-fn Model.best_lead(self, turns: Int) -> Int {
-  var lead = -seat_count
-  while @can_lead_by(lead + 1, turns) { lead += 1 }
-  lead
 }
 
 test "from the first turn on, no move is better than its own for as far as it looks" {
