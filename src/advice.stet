@@ -1,7 +1,7 @@
 // Puts what the coach finds into English.
 import ./act { Deal, Move }
-import ./coach { Hint }
-import ./duel { Duel }
+import ./coach { Hint, Slip, given_away }
+import ./duel { Duel, Player }
 import ./puppets { name_of }
 
 // `names` has player one's and then player two's.
@@ -32,4 +32,27 @@ fn as_typed(move: Move, deal: Deal) -> Text {
 
 fn standing(lead: Int) -> Text {
   if lead > 0 { "{lead} ahead" } else if lead < 0 { "{-lead} behind" } else { "level" }
+}
+
+pub fn review(slips: [Slip], names: [Text; 2]) -> List<Text> {
+  var lines: List<Text> = [
+    if slips.is_empty() { "Nobody gave anything away." } else { "Where the duel turned:" },
+  ]
+  for slip in slips {
+    name = names[Int(slip.player())]
+    lines.push("  Act {slip.act_number}, turn {slip.turn}: {name} gave away {slip.amount}.")
+    lines.push(match slip.played {
+      :give(card, seat) => "    {slip.troupe.title} gave {name_of(seat)} \"{card.words}.\""
+      :burn(card) => "    {slip.troupe.title} burned \"{card.words}.\""
+    })
+
+    lines.push(match slip.best {
+      :give(card, seat) => "    Best was to give {name_of(seat)} \"{card.words}.\""
+      :burn(card) => "    Best was to burn \"{card.words}.\""
+    })
+  }
+
+  sums = Player.all.map(player => "{names[Int(player)]} {given_away(slips, player)}")
+  lines.push("Given away: {sums.join(", ")}.")
+  lines
 }

@@ -1,6 +1,6 @@
 // The coach, who looks ahead to the end of the act whatever the computer's level.
-import ./act { Act, Move }
-import ./duel { Duel }
+import ./act { Act, Deal, Move, Troupe }
+import ./duel { Duel, Player, player_in }
 import ./rival { Level }
 
 // A move that gives the mover the greatest lead at the act's end, if both sides go on playing best.
@@ -10,6 +10,9 @@ pub fn best_move(act: Act) -> Move {
 
   rival.first_best(act, rival.legal_moves(act), Level.perfect.turns_ahead)
 }
+
+// The mover's lead at the act's end, if both sides play best.
+fn best_lead(act: Act) -> Int { rival.outlook(act, Level.perfect.turns_ahead) }
 
 // Best play to the end of the act, and the duel as that would leave it.
 pub data Hint { moves: List<Move>, ending: Duel }
@@ -23,4 +26,38 @@ pub fn hint(duel: Duel) -> Hint {
   }
 
   Hint { moves, ending }
+}
+
+// A move that gave something away. The amount is the best move's final lead minus its own.
+pub data Slip { act_number: Int, turn: Int, troupe: Troupe, played: Move, best: Move, amount: Int }
+
+pub fn Slip.player(self) -> Player { player_in(@act_number, @troupe) }
+
+pub fn given_away(slips: [Slip], player: Player) -> Int {
+  slips.sum(slip => if slip.player() == player { slip.amount } else { 0 })
+}
+
+// All of a duel's slips, in the order they were made.
+pub fn review(duel: Duel) -> List<Slip> {
+  require duel.is_over()
+
+  slips_in(1, duel.deal, duel.first_moves) + slips_in(2, duel.deal, duel.moves)
+}
+
+fn slips_in(act_number: Int, deal: Deal, moves: [Move]) -> List<Slip> {
+  var slips = List<Slip>(), act = Act.new(deal), within_reach = best_lead(act)
+  for at, played in moves {
+    after = act.after(played) catch _ { panic("a move that was played is legal") }
+    kept = -best_lead(after)
+    if kept < within_reach {
+      best = best_move(act)
+      amount = within_reach - kept
+      slips.push(Slip { act_number, turn: at + 1, troupe: act.turn(), played, best, amount })
+    }
+
+    act = after
+    within_reach = -kept
+  }
+
+  slips
 }

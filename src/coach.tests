@@ -3,8 +3,12 @@ import ./act { Deal, hand_size }
 import ./model { Model }
 import ./puppets { seat_count }
 
-// The mover's lead at the act's end, if this move is followed by best play.
-fn worth(act: Act, move: Move) -> Int { -Model.of(act.after(move)).best_lead(2 * hand_size) }
+const whole_act = 2 * hand_size
+
+// Whether the mover can count on this lead at the act's end, after this move.
+fn secures(act: Act, move: Move, lead: Int) -> Bool {
+  not Model.of(act.after(move)).can_lead_by(1 - lead, whole_act)
+}
 
 // From the lowest card number, and then from the leftmost puppet.
 fn moves_in_order(deal: Deal, act: Act) -> List<Move> {
@@ -24,14 +28,13 @@ test "each move of a hint is the first of the best, and they reach the lead that
     found = hint(duel)
     var act = copy duel.act
     for move in found.moves {
-      moves = moves_in_order(duel.deal, act)
-      worths = moves.map(other => worth(act, other))
-      expect worths.find_where(lead => lead == worths.max()) == moves.find(move)
+      lead = Model.of(act).best_lead(whole_act)
+      expect moves_in_order(duel.deal, act).first_where(other => secures(act, other, lead)) == move
       act.play(move)
     }
 
     expect act.is_over() and act == found.ending.act
-    expect act.lead(duel.act.turn()) == worth(duel.act, found.moves[0])
+    expect act.lead(duel.act.turn()) == Model.of(duel.act).best_lead(whole_act)
     duel.play(rng.choice(moves_in_order(duel.deal, duel.act)) else panic("stuck"))
   }
 }

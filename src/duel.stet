@@ -6,7 +6,9 @@ pub type Player = one | two
 pub type Duel {
   pub readonly deal: Deal,
   pub readonly act: Act,
-  pub readonly first_act: Act?,  // It's kept here once the second has begun.
+  pub readonly first_act: Act?,         // It's kept here once the second has begun.
+  pub readonly moves: List<Move> = [],  // These are the moves of this act.
+  pub readonly first_moves: List<Move> = [],
 }
   // The first act is played to its end.
   claim if @first_act is some(first) { first.is_over() }
@@ -32,7 +34,11 @@ pub fn Duel.player_of(self, troupe: Troupe) -> Player {
   // Player one is Red in the first act, and Blue in the second.
   claim (result == :one) == (troupe == if @first_act is none { :red } else { :blue })
 
-  if (troupe == :red) == (@act_number() == 1) { :one } else { :two }
+  player_in(@act_number(), troupe)
+}
+
+pub fn player_in(act_number: Int, troupe: Troupe) -> Player {
+  if (troupe == :red) == (act_number == 1) { :one } else { :two }
 }
 
 pub fn Duel.is_at_interval(self) -> Bool { @act.is_over() and @first_act is none }
@@ -70,6 +76,7 @@ pub fn Duel.play(edit self, move: Move) {
   claim if succeeds { @turns_left() < (old self).turns_left() }
 
   @act.play(move)
+  @moves.push(move)
 }
 
 pub fn Duel.begin_second_act(edit self) {
@@ -83,6 +90,7 @@ pub fn Duel.begin_second_act(edit self) {
   claim @turns_left() < (old self).turns_left()
 
   @first_act = replace(edit @act, Act.new(@deal))
+  @first_moves = replace(edit @moves, [])
 }
 
 pub fn Duel.total(self, player: Player) -> Int {

@@ -40,7 +40,7 @@ fn Model.outcomes(self, card: Card) -> List<List<Assignment>> {
 }
 
 // Whether the mover can be this far ahead after some more turns, whatever the rival does.
-fn Model.can_lead_by(self, goal: Int, turns: Int) -> Bool {
+pub fn Model.can_lead_by(self, goal: Int, turns: Int) -> Bool {
   if turns == 0 or @mine.is_empty() or @ways.size == 1 { return @lead() >= goal }
   @mine.any(card => {
     kept = @mine.filter(other => other != card)

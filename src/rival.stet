@@ -57,7 +57,7 @@ pub fn legal_moves(act: Act) -> List<Move> {
 
 // The lead that whoever is to move can count on after some more turns. It stops looking once it has
 // found a lead of `enough`.
-fn outlook(act: Act, turns: Int, enough: Int) -> Int {
+pub fn outlook(act: Act, turns: Int, enough: Int = unreachable_lead) -> Int {
   var cards = List<HeldCard>()
   for holder in Troupe.all {
     for card in act.hand(holder) { cards.push(HeldCard { holder, effects: effects_of(card) }) }

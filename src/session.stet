@@ -301,7 +301,9 @@ fn Session.show_position(edit self) {
     @show_hand(@duel.act.turn())
   }
 
-  if @duel.is_over() { @say_result() } else { @prompt() }
+  if not @duel.is_over() { return @prompt() }
+  @say_review()
+  @say_result()
 }
 
 fn Session.show_hand(edit self, troupe: Troupe) {
@@ -319,6 +321,8 @@ fn Session.prompt(edit self) {
     @say("Your move, {mover.title}?")
   }
 }
+
+fn Session.say_review(edit self) { @say_lines(advice.review(coach.review(@duel), @names())) }
 
 fn Session.say_result(edit self) {
   @say(match @duel.leader() {

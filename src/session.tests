@@ -82,7 +82,8 @@ test "a duel can end on a burned card, with a puppet undecided" {
   var session = session_after(opening + ["3 f", ""] + opening)
   expect session.reply_to("3 b").last()
     == "No puppet can take any of your cards, Blue. Which will you burn?"
-  expect session.reply_to("burn 1").last_items(3) == [
+  reply = session.reply_to("burn 1")
+  expect reply.filter(line => not review_in(reply).has(line)).last_items(3) == [
     "This act: Red 3, Blue 2. In all: Player One 6, Player Two 5.",
     "The curtain falls, and the duel goes to Player One!",
     "To play this deal again, use --seed 3.",
@@ -455,4 +456,41 @@ test "a hint counts in the first act's points" {
     "Then the duel is a draw.",
     "Your move, Blue?",
   ]
+}
+
+// What comes between the last score and the result.
+fn review_in(reply: [Text]) -> List<Text> {
+  score = reply.find_where(line => line.starts_with("This act:")) else panic("no score")
+  copy reply[score + 1..reply.size - 2]
+}
+
+test "the review lists each move that gave something away, and the best one" {
+  var session =
+    Session.new(12, :normal).after(["3 Fay", "1 Bo", "2 Bo", "", "2 Cy", "4 Cy", "burn 3"])
+  reply = session.reply_to("1 Eli")
+  expect reply.any(line => line.ends_with("In all: you 4, the computer 8."))
+  expect review_in(reply) == [
+    "Where the duel turned:",
+    "  Act 1, turn 1: you gave away 2.",
+    `    Red gave Fay "My nose matches my left neighbor's."`,
+    `    Best was to give Bo "My left neighbor lies."`,
+    "  Act 2, turn 2: you gave away 2.",
+    `    Blue gave Cy "Everyone to my right lies."`,
+    `    Best was to give Bo "At least one of my neighbors lies."`,
+    "Given away: you 4, the computer 0.",
+  ]
+}
+
+test "a move that's as good as the hint's gives nothing away" {
+  var session = Session.new(27, :normal).after(["4 Bo", "1 Bo", "", "4 Cy"])
+  var quitter = copy session
+  expect session.reply_to("3 Cy").last_items(5) == [
+    "This act: Red 2, Blue 4. In all: you 6, the computer 6.",
+    "Nobody gave anything away.",
+    "Given away: you 0, the computer 0.",
+    "The curtain falls on a draw.",
+    "To play this deal again, use --seed 27.",
+  ]
+  expect quitter.reply_to("quit")
+    == ["The curtain falls early. To play this deal again, use --seed 27."]
 }

@@ -3,6 +3,7 @@
 import random
 import ./act { Act, Deal, Move }
 import ./cards { Card, Statement }
+import ./model { Model }
 import ./puppets { Assignment, Fact, Nose, Seat, assignment_count, nose_of, seat_count }
 import ./reader { blanks, check, names, quote, read_argument, read_clause, seat_of }
 import ./rival { Level }
@@ -50,6 +51,7 @@ type Tally {
   moves: List<Move> = [],
   explained: List<Fact> = [],
   first_act_points: List<Int>? = none,
+  first_act_moves: List<Move> = [],
 }
 
 fn ways(statements: [Statement]) -> List<Assignment> {
@@ -155,6 +157,74 @@ fn Tally.see_hand(self, edit screen: Screen, side: Int) {
   if @dealt(side).all(card => @has_used(card)) { screen.shows(["  (none left)"]) }
 }
 
+// The tally as a legal move would leave it.
+fn Tally.after(self, move: Move) -> Tally {
+  var next = copy self
+  next.moves.push(move)
+  if move is :give(card, speaker) { next.statements.push(Statement { speaker, card }) }
+  next
+}
+
+fn Tally.hand(self, side: Int) -> List<Card> { @dealt(side).filter(card => not @has_used(card)) }
+
+fn Tally.model(self) -> Model {
+  Model {
+    ways: ways(@statements),
+    mover: if @mover() == 0 { :red } else { :blue },
+    mine: @hand(@mover()),
+    theirs: @hand(1 - @mover()),
+  }
+}
+
+// The mover's lead at the act's end, with best play.
+fn Tally.best_lead(self) -> Int { @model().best_lead(8) }
+
+fn Tally.best_move(self) -> Move {
+  var moves = List<Move>()
+  for card in @hand(@mover()) {
+    if @is_useless(card) { moves.push(:burn(card)) }
+    for seat in 0..seat_count {
+      if @can_take(seat, card) { moves.push(:give(card, seat)) }
+    }
+  }
+
+  lead = @best_lead()
+  moves.first_where(move => not @after(move).model().can_lead_by(1 - lead, 8)) else panic("stuck")
+}
+
+// Such as `give Bo "My left neighbor lies."`, with one of these verbs.
+fn spelled_out(move: Move, give: Str, burn: Str) -> Text {
+  start = if move is :give(_, seat) { "{give} {names[seat]}" } else { Text(burn) }
+  "{start} \"{move.card().words}.\""
+}
+
+fn Tally.see_review(self, edit screen: Screen) {
+  var listed = List<Text>(), given = [0, 0]
+  for act, moves in [@first_act_moves, @moves] {
+    var replay = Tally { seed: @seed, is_solo: @is_solo }
+    for turn, move in moves {
+      amount = replay.best_lead() + replay.after(move).best_lead()
+      player = (act + turn) % 2
+      given[player] += amount
+      if amount != 0 {
+        listed.append([
+          "  Act {act + 1}, turn {turn + 1}: {@name(player)} gave away {amount}.",
+          "    {sides[turn % 2]} {spelled_out(move, "gave", "burned")}",
+          "    Best was to {spelled_out(replay.best_move(), "give", "burn")}",
+        ])
+      }
+
+      replay = replay.after(move)
+    }
+  }
+
+  screen.shows([
+    if listed.is_empty() { "Nobody gave anything away." } else { "Where the duel turned:" },
+  ])
+  screen.shows(listed + ["Given away: {@name(0)} {given[0]}, {@name(1)} {given[1]}."])
+  expect @total(0) - @total(1) == given[1] - given[0]
+}
+
 fn Tally.see_position(self, edit screen: Screen) {
   screen.shows([""])
   @see_puppets(screen.indented())
@@ -171,6 +241,7 @@ fn Tally.see_position(self, edit screen: Screen) {
   }
 
   if not @duel_is_over() { return @see_prompt(edit screen) }
+  @see_review(edit screen)
   winner = @name(if @total(0) > @total(1) { 0 } else { 1 })
   expect screen.next()
     == if @total(0) == @total(1) {
@@ -295,7 +366,15 @@ fn Tally.see_ways(self, edit screen: Screen) {
 fn Tally.see_reply(edit self, edit screen: Screen, typed: Str) {
   match typed.words().list() {
     ["next"] if @is_at_interval() => {
-      self = Tally { seed: @seed, is_solo: @is_solo, first_act_points: [@points(0), @points(1)] }
+      self = Tally {
+        ..self,
+        statements: [],
+        moves: [],
+        explained: [],
+        first_act_points: [@points(0), @points(1)],
+        first_act_moves: @moves,
+      }
+
       return @see_act_begin(edit screen)
     }
     ["next"] => {}
