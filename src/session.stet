@@ -42,11 +42,14 @@ const command_list = """
 
 const act_is_over = "This act is over."
 
+type Turn { player: Player, act_number: Int, cards_left: Int }
+
 pub type Session {
   seed: Int,
   computer: Level?,  // It's player two, unless two people are playing.
   duel: Duel,
   argument: List<Step> = [],
+  hinted_turns: List<Turn> = [],
   has_quit: Bool = false,
   output: List<Text> = [],
 }
@@ -241,6 +244,11 @@ fn Session.rehearse(edit self, move: Move) {
 fn Session.say_hint(edit self) {
   if @duel.act.is_over() { return @say(act_is_over) }
   @say_lines(advice.hint(@duel, coach.hint(@duel), @names()))
+  @hinted_turns.push_unique(Turn {
+    player: @duel.player_of(@duel.act.turn()),
+    act_number: @duel.act_number(),
+    cards_left: @duel.act.cards_left(),
+  })
 }
 
 fn Session.say_why(edit self, seat: Seat) {
@@ -322,7 +330,17 @@ fn Session.prompt(edit self) {
   }
 }
 
-fn Session.say_review(edit self) { @say_lines(advice.review(coach.review(@duel), @names())) }
+fn Session.say_review(edit self) {
+  @say_lines(advice.review(coach.review(@duel), @names()))
+  if @hinted_turns.is_empty() { return }
+
+  people = Player.all.filter(player => player == :one or @computer is none)
+  counts = people.map(player => {
+    "{@name(player)} {@hinted_turns.count(turn => turn.player == player)}"
+  })
+
+  @say("Turns with a hint: {counts.join(", ")}.")
+}
 
 fn Session.say_result(edit self) {
   @say(match @duel.leader() {

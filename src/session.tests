@@ -465,8 +465,9 @@ fn review_in(reply: [Text]) -> List<Text> {
 }
 
 test "the review lists each move that gave something away, and the best one" {
-  var session =
-    Session.new(12, :normal).after(["3 Fay", "1 Bo", "2 Bo", "", "2 Cy", "4 Cy", "burn 3"])
+  var session = Session.new(12, :normal)
+    .after(["3 Fay", "hint", "hint", "1 Bo", "2 Bo", "hint", ""])
+    .after(["hint", "2 Cy", "4 Cy", "burn 3"])
   reply = session.reply_to("1 Eli")
   expect reply.any(line => line.ends_with("In all: you 4, the computer 8."))
   expect review_in(reply) == [
@@ -478,6 +479,7 @@ test "the review lists each move that gave something away, and the best one" {
     `    Blue gave Cy "Everyone to my right lies."`,
     `    Best was to give Bo "At least one of my neighbors lies."`,
     "Given away: you 4, the computer 0.",
+    "Turns with a hint: you 2.",
   ]
 }
 
@@ -493,4 +495,29 @@ test "a move that's as good as the hint's gives nothing away" {
   ]
   expect quitter.reply_to("quit")
     == ["The curtain falls early. To play this deal again, use --seed 27."]
+}
+
+test "the review follows two players through the change of sides" {
+  expect review_in(last_reply(30, almost_drawn + ["hint", "3 Eli"])) == [
+    "Where the duel turned:",
+    "  Act 1, turn 2: Player Two gave away 1.",
+    `    Blue gave Eli "My neighbors and I all lie."`,
+    `    Best was to give Cy "My neighbors and I all lie."`,
+    "  Act 1, turn 3: Player One gave away 2.",
+    `    Red gave Dot "Exactly one of my neighbors lies."`,
+    `    Best was to give Bo "Both my neighbors lie."`,
+    "  Act 2, turn 1: Player Two gave away 1.",
+    `    Red gave Bo "Both my neighbors lie."`,
+    `    Best was to give Eli "My nose differs from my right neighbor's."`,
+    "Given away: Player One 2, Player Two 2.",
+    "Turns with a hint: Player One 1, Player Two 0.",
+  ]
+}
+
+test "a hint counts once in a turn, whatever else is typed, and again on that turn of act 2" {
+  asked_twice: List<Text> = ["hint", "2 a", "try 1 b", "hint"]
+  first_act = asked_twice + opening + ["3 f"]
+  second_act = ["hint"] + opening[..1] + ["hint"] + opening[1..] + ["3 f"]
+  expect review_in(last_reply(sample_seed, first_act + [""] + second_act)).last()
+    == "Turns with a hint: Player One 2, Player Two 1."
 }
