@@ -141,7 +141,7 @@ test "in any duel, the noses that were explained are the ones that are forced" (
   is_solo: Bool,
 ) {
   var session = Session.new(seed, if is_solo { :easy } else { none })
-  var rng = random.new(seed), lines: List<Text> = ["next", "ways"]
+  var rng = random.new(seed), lines: List<Text> = ["next", "ways", "hint"]
   for seat in 0..seat_count { lines.push("why {name_of(seat)}") }
   for number in 1..=4 {
     lines.push("burn {number}")

@@ -52,6 +52,8 @@ type Tally {
   explained: List<Fact> = [],
   first_act_points: List<Int>? = none,
   first_act_moves: List<Move> = [],
+  has_had_hint: Bool = false,  // This is for the current turn.
+  turns_with_hint: List<Int> = [0, 0],
 }
 
 fn ways(statements: [Statement]) -> List<Assignment> {
@@ -223,6 +225,10 @@ fn Tally.see_review(self, edit screen: Screen) {
   ])
   screen.shows(listed + ["Given away: {@name(0)} {given[0]}, {@name(1)} {given[1]}."])
   expect @total(0) - @total(1) == given[1] - given[0]
+  if @turns_with_hint != [0, 0] {
+    second = if @is_solo { Text("") } else { ", Player Two {@turns_with_hint[1]}" }
+    screen.shows(["Turns with a hint: {@name(0)} {@turns_with_hint[0]}{second}."])
+  }
 }
 
 fn Tally.see_position(self, edit screen: Screen) {
@@ -270,6 +276,7 @@ fn Tally.see_move(edit self, edit screen: Screen) -> Move {
 
   expect @dealt(@mover()).has(move.card()) and not @has_used(move.card())
   @moves.push(move)
+  @has_had_hint = false
   news = @forced().filter(fact => not @explained.has(fact))
   if news.is_empty() {
     screen.shows(["No new nose is forced."])
@@ -363,6 +370,39 @@ fn Tally.see_ways(self, edit screen: Screen) {
   expect screen.indented().join("").words().map(word => Text(word)) == spelled.sorted()
 }
 
+fn Tally.as_typed(self, move: Move) -> Text {
+  number = 1 + (@dealt(@mover()).find(move.card()) else panic("that card wasn't dealt"))
+  if move is :give(_, seat) { "{number} {names[seat]}" } else { "burn {number}" }
+}
+
+fn Tally.see_hint(edit self, edit screen: Screen) {
+  if @act_is_over() { return screen.shows(["This act is over."]) }
+
+  var ending = copy self, typed = List<Text>()
+  while not ending.act_is_over() {
+    move = ending.best_move()
+    typed.push(ending.as_typed(move))
+    ending = ending.after(move)
+  }
+
+  side = sides[@mover()]
+  lead = @best_lead()
+  expect lead == ending.points(@mover()) - ending.points(1 - @mover())
+  standing: List<Text> = ["{-lead} behind", "level", "{lead} ahead"]
+  screen.shows([
+    "Best for {side}: {typed[0]}. With best play, {side} ends this act {standing[lead.sign() + 1]}.",
+    "  try {typed.join(", ")}",
+  ])
+  if ending.duel_is_over() {
+    results: List<Text> = ["goes to {@name(1)}", "is a draw", "goes to {@name(0)}"]
+    screen.shows(["Then the duel {results[(ending.total(0) - ending.total(1)).sign() + 1]}."])
+  }
+
+  player = if @first_act_points is none { @mover() } else { 1 - @mover() }
+  if not @has_had_hint { @turns_with_hint[player] += 1 }
+  @has_had_hint = true
+}
+
 fn Tally.see_reply(edit self, edit screen: Screen, typed: Str) {
   match typed.words().list() {
     ["next"] if @is_at_interval() => {
@@ -380,6 +420,7 @@ fn Tally.see_reply(edit self, edit screen: Screen, typed: Str) {
     ["next"] => {}
     ["stage"] => return @see_position(edit screen)
     ["help"] => screen.skip_help()
+    ["hint"] => @see_hint(edit screen)
     ["ways"] => @see_ways(edit screen)
     ["why", name] => @see_why(edit screen, seat_of(name))
     ["burn", number] => return @see_attempt(edit screen, Int(number[0] - '0'), none)
@@ -394,9 +435,9 @@ fn Screen.skip_help(edit self) {
   while @next() != "  quit     leave the theater" {}
 }
 
-// Every command that can be typed, apart from `quit`.
+// Every command that can be typed, apart from `quit`, and `try`, which rehearsals.tests covers.
 fn all_commands() -> List<Text> {
-  var commands: List<Text> = ["next", "stage", "help", "ways", "dance"]
+  var commands: List<Text> = ["next", "stage", "help", "hint", "ways", "dance"]
   commands.append(names.map(name => "why {name}"))
   for number in 1..=4 {
     commands.push("burn {number}")
@@ -411,9 +452,7 @@ fn Tally.advice(self, level: Level) -> Text {
   if @act_is_over() { return "next" }
   var act = Act.new(Deal.shuffled(@seed))
   for move in @moves { act.play(move) }
-  move = rival.choose(act, level, @seed)
-  number = 1 + (@dealt(@mover()).find(move.card()) else panic("that card wasn't dealt"))
-  if move is :give(_, seat) { "{number} {names[seat]}" } else { "burn {number}" }
+  @as_typed(rival.choose(act, level, @seed))
 }
 
 fn watch_duel(seed: Int, computer: Level?, type_line: fn(Tally) -> Text) -> Tally {

@@ -36,6 +36,17 @@ diff first out
 [ "$(grep -c "^I didn't follow that" out)" = 2 ]
 expect_line '^The curtain falls(, and the duel goes to| on a draw)'
 
+# A hint before every attempt. Only the turns count.
+awk '{ print "hint"; print }' moves | "$PROGRAM" --two-players --seed 12 > out
+expect_line '^Turns with a hint: Player One [1-8], Player Two [1-8]\.$'
+
+# A huge rehearsal is read to its end, and stops at its first refusal.
+for last in '2 Bo' 'dance'; do
+  printf 'try '; yes '3 Cy,' | head -n 2000000 | tr -d '\n'; echo "$last"
+done | "$PROGRAM" --seed 12 > out
+[ "$(grep -c '^That was only a rehearsal' out)" = 1 ]
+[ "$(grep -c '^List the moves to rehearse' out)" = 1 ]
+
 # Input that can't be read, such as a folder, is reported.
 status=0
 "$PROGRAM" --seed 1 < . > out 2> errors || status=$?

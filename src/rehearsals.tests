@@ -1,0 +1,101 @@
+// Compares what a rehearsal says with what the same moves do in a real duel.
+import random
+import ./reader { blanks, names }
+import ./rival { Level }
+import ./session { Session }
+
+fn reply_to(edit session: Session, line: Str) -> List<Text> {
+  _ = session.take_output()
+  session.respond(line)
+  session.take_output()
+}
+
+fn all_moves() -> List<Text> {
+  [1, 2, 3, 4].flat_map(number => names.map(name => "{number} {name}") + ["burn {number}"])
+}
+
+fn score_in(reply: [Text]) -> Text? {
+  found = try reply.filter_map(line => blanks(line, "This act: _. In all: _")).first()
+  found[0]
+}
+
+fn ends_the_act(reply: [Text]) -> Bool {
+  reply.any(line => line.starts_with("That's the end of act 1") or line.starts_with("The curtain"))
+}
+
+// Moves that are mostly allowed, and may run past the end of the act.
+fn draw_moves(start: Session, edit rng: random.Rng) -> List<Text> {
+  var session = copy start, moves = List<Text>(), choices = all_moves()
+  for _ in 0..=rng.below(9) {
+    rng.shuffle(edit choices)
+    allowed = choices.first_where(move => {
+      var trial = copy session
+      not trial.is_finished() and score_in(reply_to(edit trial, move)) is not none
+    })
+
+    move = if rng.below(6) == 0 { choices[0] } else { allowed else choices[0] }
+    if not session.is_finished() { session.respond(move) }
+    moves.push(move)
+  }
+
+  moves
+}
+
+fn as_rehearsed(line: Str) -> Text {
+  if line == "No new nose is forced." { return "No new nose would be forced." }
+  if blanks(line, "_ gives _") is some([side, rest]) { return "{side} would give {rest}" }
+  if blanks(line, "_ burns _") is some([side, rest]) { return "{side} would burn {rest}" }
+  some([noses]) = blanks(line, "Now we know that _:") else return line
+  words = noses.replace("lies", "lie").replace("lie", "would lie")
+  "Then {words.replace(" is ", " would be ").replace(" are ", " would be ")}:"
+}
+
+// Plays the moves between two people, and rewords what that prints.
+fn really_played(start: Session, moves: [Text]) -> List<Text> {
+  var session = copy start, lines = List<Text>(), is_over = false
+  for move in moves {
+    if is_over { return lines + ["", "The act would be over by then."] }
+    reply = reply_to(edit session, move)
+    score = score_in(reply) else {
+      reason = reply[..reply.size - 1].filter(line => line != "" and not line.contains("may pass"))
+      return lines + [""] + reason
+    }
+
+    lines.push("")
+    lines.append(reply.split_where(line => line == "")[1].map(line => as_rehearsed(line)))
+    lines.push("That would make it {score}.")
+    is_over = ends_the_act(reply)
+  }
+
+  lines
+}
+
+test "a rehearsal tells what its moves really do" (seed: Int) {
+  var session = Session.new(seed, none), rng = random.new(seed)
+  while not session.is_finished() {
+    moves = draw_moves(session, edit rng)
+    expected = really_played(session, moves) + ["", "That was only a rehearsal."]
+    reply = reply_to(edit session, "try {moves.join(", ")}")
+    expect reply == expected + reply_to(edit session, "")
+    expect reply.all(line => line.size < 80)
+    if ends_the_act(reply_to(edit session, moves[0])) and not session.is_finished() {
+      session.respond("")
+    }
+  }
+}
+
+test "trying and hinting change nothing that's printed later, but for the count of hints" (
+  seed: Int,
+  computer: Level?,
+) {
+  var plain = Session.new(seed, computer), coached = copy plain, rng = random.new(seed)
+  moves = all_moves()
+  lines = moves + names.map(name => "why {name}") + ["", "ways", "stage"]
+  while not plain.is_finished() {
+    if rng.below(8) == 0 { coached.respond("hint") }
+    coached.respond("try {List.filled_by(3, _ => moves[rng.below(moves.size)]).join(", ")}")
+    line = lines[rng.below(lines.size)]
+    expect reply_to(edit coached, line).filter(row => not row.starts_with("Turns with a hint:"))
+      == reply_to(edit plain, line)
+  }
+}
