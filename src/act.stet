@@ -64,6 +64,7 @@ pub type Refusal =
 pub type Act { pub readonly stage: Stage, red_hand: List<Card>, blue_hand: List<Card> }
   // Red leads, and every turn uses one card.
   claim @red_hand.size <= @blue_hand.size <= @red_hand.size + 1
+  claim @blue_hand.size <= hand_size
 
 pub fn Act.new(deal: Deal) -> Act {
   claim result.stage.statements.is_empty() and result.turn() == :red

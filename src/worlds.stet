@@ -236,3 +236,9 @@ pub proof fn summing_up(left: Worlds, known: Worlds) {
     if known.agree_on(fact) { summary.agree_on(fact) }
   }
 }
+
+pub proof fn one_is_left_once_all_is_known(known: Worlds) {
+  require not known.is_empty()
+
+  claim (known.size() == 1) == every seat in 0..seat_count { not known.is_open(seat) }
+}
