@@ -1,5 +1,5 @@
 // What "best play" means, for the claims about the coach. None of this is ever run.
-import ./act { Act, Move, Troupe, owner_of }
+import ./act { Act, Deal, Move, Troupe, owner_of }
 import ./cards { Card, Statement }
 import ./puppets { Assignment, Nose, Seat, nose_of, seat_count }
 import ./stage { all_allow, can_all_stand }
@@ -14,6 +14,10 @@ pub spec fn game_of(act: Act) -> Game {
     mine: act.hand(act.turn()),
     theirs: act.hand(act.turn().rival()),
   }
+}
+
+pub spec fn opening_of(deal: Deal) -> Game {
+  Game { statements: [], mover: :red, mine: deal.red, theirs: deal.blue }
 }
 
 pub spec fn Game.cards_left(self) -> Int { @mine.size + @theirs.size }
@@ -146,6 +150,12 @@ pub spec fn Game.is_best(self, move: Move) -> Bool {
 pub spec fn Game.after_all(self, moves: [Move]) -> Game {
   last = moves.last() else return self
   @after_all(moves[..moves.size - 1]).after(last)
+}
+
+// These moves are legal one after another, and leave the act as it is.
+pub spec fn is_record_of(act: Act, deal: Deal, moves: [Move]) -> Bool {
+  game_of(act) == opening_of(deal).after_all(moves)
+    and every at, move in moves { opening_of(deal).after_all(moves[..at]).is_legal(move) }
 }
 
 pub proof fn the_act_agrees(act: Act) {

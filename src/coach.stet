@@ -1,6 +1,6 @@
 // The coach, who looks ahead to the end of the act whatever the computer's level.
 import ./act { Act, Deal, Move, Troupe }
-import ./best_play { Game, game_of }
+import ./best_play { game_of, opening_of }
 import ./duel { Duel, Player, player_in }
 import ./rival { Level }
 
@@ -54,20 +54,76 @@ pub data Slip { act_number: Int, turn: Int, troupe: Troupe, played: Move, best: 
 pub fn Slip.player(self) -> Player { player_in(@act_number, @troupe) }
 
 pub fn given_away(slips: [Slip], player: Player) -> Int {
+  claim result == sum_of(slips, player)
+
   slips.sum(slip => if slip.player() == player { slip.amount } else { 0 })
+}
+
+spec fn sum_of(slips: [Slip], player: Player) -> Int {
+  slips.sum(slip => if slip.player() == player { slip.amount } else { 0 })
+}
+
+// Each slip is a move that was played and gave that much away, and no such move is left out.
+spec fn are_the_slips(slips: [Slip], act_number: Int, deal: Deal, moves: [Move]) -> Bool {
+  (every slip in slips {
+    slip.act_number == act_number and slip.is_true_of(deal, moves)
+  })
+    and (every at in 1..slips.size { slips[at - 1].turn < slips[at].turn })
+    and every at, move in moves {
+      opening_of(deal).after_all(moves[..at]).is_best(move)
+        or any slip in slips { slip.turn == at + 1 }
+    }
+}
+
+spec fn Slip.is_true_of(self, deal: Deal, moves: [Move]) -> Bool {
+  if not (1 <= @turn <= moves.size) { return false }
+  game = opening_of(deal).after_all(moves[..@turn - 1])
+  @played == moves[@turn - 1]
+    and @troupe == game.mover
+    and game.is_best(@best)
+    and @amount == game.worth(@best) - game.worth(@played)
+    and @amount > 0
 }
 
 // All of a duel's slips, in the order they were made.
 pub fn review(duel: Duel) -> List<Slip> {
   require duel.is_over()
 
-  slips_in(1, duel.deal, duel.first_moves) + slips_in(2, duel.deal, duel.moves)
+  claim any split in 0..=result.size {
+    are_the_slips(result[..split], 1, duel.deal, duel.first_moves)
+      and are_the_slips(result[split..], 2, duel.deal, duel.moves)
+  }
+
+  // The winner's margin is what the loser gave away minus what the winner did.
+  claim duel.total(:one) - duel.total(:two) == sum_of(result, :two) - sum_of(result, :one)
+
+  first = slips_in(1, duel.deal, duel.first_moves)
+  second = slips_in(2, duel.deal, duel.moves)
+  prove (first + second)[..first.size] == first and (first + second)[first.size..] == second
+  proof best_play.the_act_agrees(duel.act)
+  proof if duel.first_act is some(first_act) { best_play.the_act_agrees(first_act) }
+  first + second
 }
 
 fn slips_in(act_number: Int, deal: Deal, moves: [Move]) -> List<Slip> {
+  spec opening = opening_of(deal)
+  spec red = player_in(act_number, :red)
+  spec blue = player_in(act_number, :blue)
+  claim are_the_slips(result, act_number, deal, moves)
+  claim opening.after_all(moves).best_lead_of(:red)
+    == opening.best_lead() - sum_of(result, red) + sum_of(result, blue)
+
   var slips = List<Slip>(), act = Act.new(deal), within_reach = best_lead(act)
   for at, played in moves {
+    invariant game_of(act) == opening.after_all(moves[..at])
+      and within_reach == game_of(act).best_lead()
+    invariant are_the_slips(slips, act_number, deal, moves[..at])
+    invariant game_of(act).best_lead_of(:red)
+      == opening.best_lead() - sum_of(slips, red) + sum_of(slips, blue)
+
     after = act.after(played) catch _ { panic("a move that was played is legal") }
+    proof best_play.the_act_agrees(act)
+    proof best_play.the_move_agrees(act, played)
     kept = -best_lead(after)
     if kept < within_reach {
       best = best_move(act)

@@ -1,5 +1,6 @@
 // A duel is two acts on one deal. The players change sides between them, so luck cancels out.
 import ./act { Act, Deal, Move, Refusal, Troupe, hand_size }
+import ./best_play { is_record_of }
 
 pub type Player = one | two
 
@@ -12,6 +13,10 @@ pub type Duel {
 }
   // The first act is played to its end.
   claim if @first_act is some(first) { first.is_over() }
+
+  // The moves that are kept are the ones that were played.
+  claim is_record_of(@act, @deal, @moves)
+  claim if @first_act is some(first) { is_record_of(first, @deal, @first_moves) }
 
 pub fn Duel.new(deal: Deal) -> Duel {
   claim result.deal == deal and result.act == Act.new(deal) and result.first_act is none
@@ -75,6 +80,8 @@ pub fn Duel.play(edit self, move: Move) {
   claim every player: Player { @total(player) >= (old self).total(player) }
   claim if succeeds { @turns_left() < (old self).turns_left() }
 
+  proof best_play.the_act_agrees(@act)
+  proof if @act.is_legal(move) { best_play.the_move_agrees(@act, move) }
   @act.play(move)
   @moves.push(move)
 }
