@@ -55,6 +55,29 @@ same deal. The higher total wins.
 | Enter or `next` | begin the second act |
 | `stage`, `help`, `quit` | see the stage again, read the rules, or leave |
 
+## The coach
+`try` says what your moves would force and score, or why one would be refused. The sides take turns,
+so each number is from the hand whose turn it would be. The computer doesn't reply.
+
+A side's lead is its points in this act minus its rival's. A best move gives the greatest lead at
+the act's end, if both sides go on playing best. `hint` gives one, at any level, and a line that you
+can type to see it through. In act 2, it also says who would then win.
+
+    Best for Red: 2 Bo. With best play, Red ends this act 2 ahead.
+      try 2 Bo, 1 Dot, 1 Fay, 2 Ada, 3 Fay, burn 3, 4 Cy
+
+When the duel ends, a review lists each move that gave some of that lead away:
+
+    Where the duel turned:
+      Act 1, turn 1: you gave away 2.
+        Red gave Fay "My nose matches my left neighbor's."
+        Best was to give Bo "My left neighbor lies."
+      Act 2, turn 2: you gave away 2.
+        Blue gave Cy "Everyone to my right lies."
+        Best was to give Bo "At least one of my neighbors lies."
+    Given away: you 4, the computer 0.
+    Turns with a hint: you 2.
+
 ## How long an explanation is
 Most take a few lines. The counting cards are "At least four of us are honest", "At least four of us
 lie" and "Exactly three of us lie". One step can use two or three of them together, once their
@@ -101,6 +124,15 @@ The explanations ([src/soundness.stet](src/soundness.stet) says what "sound" mea
 - Each contradiction has a sound argument from the blamed statements to a clash.
 - The search for these arguments always ends with one, unless it runs out of stack or memory.
 
+The coach ([src/best_play.stet](src/best_play.stet) says what "best play" means):
+- `try` and `hint` change nothing but what's printed, and the count of turns with a hint.
+- Each of a hint's moves is legal in its turn, and no other move guarantees more. They end the act,
+  with just the lead that best play gives.
+- The review finds every move of both acts that gave something away, in order, and no others. Each
+  has its true amount and a best move.
+- The winner's margin is what the loser gave away minus what the winner did. In a draw the sums are
+  equal.
+
 The proofs take as given which puppets each card fits, which assignments it allows, and which cards
 are counting cards. They stop before any text is read or written, and don't show that the rest of
 the program never crashes.
@@ -121,6 +153,10 @@ the program never crashes.
 - That the screen shows what the referee decided. In generated duels, a spectator with its own tally
   checks the noses, statements, hands, names, points, refusals, explanations and result, and that
   the computer takes its own turns and no others.
+- That a rehearsal tells what its moves would really do. It plays them in a copy of the game, and in
+  generated duels its words are compared with what the real moves print.
+- The coach's choice between equally good moves, the words of hints and reviews, and the count of
+  turns with a hint. The spectator works them all out with a plain search.
 - Dealing, reading commands, the options and the exit codes.
 - How well the computer plays. At each level, its choice on every turn of twenty deals is compared
   with a plain search's. That `perfect` doesn't lose is also tried in whole duels.

@@ -92,6 +92,12 @@ pub fn Session.quit(edit self) {
 }
 
 fn Session.obey(edit self, command: Command) {
+  // Trying and hinting change nothing but what's said, and the tally of hints.
+  claim if command is :rehearse(_) { identical(self, Session { ..old self, output: @output }) }
+  claim if command is :hint {
+    identical(self, Session { ..old self, output: @output, hinted_turns: @hinted_turns })
+  }
+
   match command {
     :move(typed) => @attempt(typed)
     :rehearse(moves) => {
