@@ -39,10 +39,8 @@ pub fn first_best(act: Act, moves: [Move], turns: Int) -> Move {
     every move in moves { game_of(act).worth(move) <= game_of(act).worth(result) }
   }
 
-  proof best_play.the_act_agrees(act)
   var best = moves[0], best_lead = -unreachable_lead
   for at, move in moves {
-    invariant moves.has(best)
     invariant if turns >= act.cards_left() {
       best_lead == if at == 0 { -unreachable_lead } else { game_of(act).worth(best) }
         and every tried in moves[..at] { game_of(act).worth(tried) <= best_lead }
@@ -70,15 +68,8 @@ pub fn legal_moves(act: Act) -> List<Move> {
       if act.hand(act.turn())[..at].has(move.card()) { moves.has(move) }
     }
 
-    spec earlier = moves
     moves.push(:burn(card))
-    for seat in 0..seat_count {
-      invariant moves.has(:burn(card))
-        and (every move in earlier { moves.has(move) })
-        and every tried in 0..seat { moves.has(:give(card, tried)) }
-
-      moves.push(:give(card, seat))
-    }
+    for seat in 0..seat_count { moves.push(:give(card, seat)) }
   }
 
   moves.filter(move => act.is_legal(move))

@@ -122,7 +122,6 @@ proof fn the_start_agrees(act: Act, red: [HeldCard], blue: [HeldCard], start: Po
 
   claim start.stands_for(game_of(act), red + blue)
 
-  prove stage.can_all_stand(act.stage.statements)
   prove every world in 0..puppets.assignment_count {
     if every statement in act.stage.statements { statement.allows(world) } {
       start.possible.has(world)
