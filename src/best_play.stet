@@ -56,7 +56,7 @@ pub spec fn Game.is_legal(self, move: Move) -> Bool {
   }
 }
 
-// It's then the rival's game. A move that can't be made changes nothing.
+// The rival's game after a legal move. What it gives for any other move doesn't matter.
 pub spec fn Game.after(self, move: Move) -> Game {
   claim if @is_legal(move) { result.cards_left() == @cards_left() - 1 }
 

@@ -14,7 +14,7 @@ pub type Duel {
   // The first act is played to its end.
   claim if @first_act is some(first) { first.is_over() }
 
-  // The moves that are kept are the ones that were played.
+  // Playing the moves that are kept would bring each act to where it is.
   claim is_record_of(@act, @deal, @moves)
   claim if @first_act is some(first) { is_record_of(first, @deal, @first_moves) }
 
@@ -73,6 +73,10 @@ pub fn Duel.play(edit self, move: Move) {
   // A move is accepted or refused just as the act would have it, and has the same effect.
   claim succeeds == (old @act).is_legal(move)
   claim if succeeds { @act == (old @act).after(move) }
+  claim if succeeds {
+    @moves == old @moves + [move] and @first_moves == old @first_moves
+  }
+
   claim if fails Refusal(reason) {
     (old @act).after(move) fails Refusal(same) and same == reason
   }
@@ -94,6 +98,7 @@ pub fn Duel.begin_second_act(edit self) {
   claim every troupe: Troupe { @player_of(troupe) != (old self).player_of(troupe) }
   claim every player: Player { @total(player) == (old self).total(player) }
   claim @deal == old @deal and @first_act == old @act
+  claim @first_moves == old @moves and @moves.is_empty()
   claim @turns_left() < (old self).turns_left()
 
   @first_act = replace(edit @act, Act.new(@deal))
