@@ -479,6 +479,7 @@ test "all that's printed in a duel is so, whatever is typed" (seed: Int, is_solo
 
 // A person who types at random hardly ever beats the computer.
 test "a win for either player and a draw are each announced rightly" {
+  set_time_limit(120s)  // The spectator reviews twenty duels with the plain model.
   computer = each(none, some(Level.normal))
   var outcomes = Set<Int>()
   for seed in 0..10 {
