@@ -1,7 +1,10 @@
 # Notes
 
 ## Open questions
-None.
+- Should `oops` be able to take back points? Its ticket undoes any latest move, but doesn't mention
+  points, and none of its cases undoes one that scored. Rule 4 says that a point is never taken
+  back, so for now `oops` is refused if the move or the computer's reply scored for either side.
+  With `--seed 12`, a mistyped `3 Cy` has to stand. To allow it, rule 4 needs an exception.
 
 ## Rules that must always hold
 1. A puppet is called honest or lying when every consistent assignment agrees, and only then.
@@ -21,6 +24,9 @@ None.
 10. A hint's moves are legal and reach the lead that it names, and no other move guarantees more.
 11. The winner's margin is exactly what the loser gave away minus what the winner did. In a draw the
     sums are equal.
+12. Once a move is undone, the duel goes on as if it had never been made, with the same
+    explanations, hints and computer's moves.
+13. An `oops` that's refused changes nothing.
 
 ## Other rules that a player would notice
 - A deal is eight different cards from a deck of twenty. Nobody draws more.
@@ -48,11 +54,17 @@ None.
   at the interval. Any other `try` or `hint` at the interval gets `This act is over.`
 - Of equally good moves, the coach takes the lowest card number, then the leftmost puppet. The level
   doesn't affect it.
+- `oops` undoes the latest move that a person made in this act, and any reply by the computer. Each
+  person has one in each act, and it's charged to the one whose move is undone.
+- `oops` is refused for the first of these that applies: it's the interval; no person has moved in
+  this act, or since the last `oops` that worked; the mover has spent theirs; or it would take back
+  a point, even the computer's.
 - The review comes between the last score and the result, and never at the interval or on `quit`.
-  Its turns count from 1 in each act, for both sides. If nobody gave anything away, it says so in
-  place of its heading and list.
+  Its turns count from 1 in each act, for both sides, and it leaves out moves that were undone. If
+  nobody gave anything away, it says so in place of its heading and list.
 - The review counts the turns on which each person had a hint, if there were any. Asking twice in a
-  turn counts once, and asking at the interval doesn't count.
+  turn counts once, and asking at the interval doesn't count. A hint still counts after an `oops`,
+  and a turn that's played again is the same turn.
 - The same seed, level and moves give the same game. The seed is printed before the first act, and
   again at the end or on `quit`.
 - Commands ignore case, and any beginning of a puppet's name will do. A mistake costs no turn.
