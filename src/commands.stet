@@ -24,6 +24,7 @@ pub fn TypedMove.with_hand(self, dealt: [Card; hand_size]) -> Move {
 
 pub type Command =
   | move(TypedMove)
+  | undo
   | rehearse(List<TypedMove>)
   | hint
   | why(Seat)
@@ -48,6 +49,7 @@ pub fn parse(line: Str) -> Command {
     [] | ["next"] => :next
     ["why", puppet] => :why(parse_puppet(puppet))
     ["why"] => fail Mistake.why_whom
+    ["oops"] => :undo
     ["hint"] => :hint
     ["ways"] => :ways
     ["stage"] => :stage

@@ -2,6 +2,7 @@ test "a move can be long or short, in any case" {
   expect parse(each("2 c", " 2\tCY ", "give 2 Cy", "Give 2 to cy")) == :move(:give(2, 2))
   expect parse("Why Fay") == :why(5)
   expect parse("Hint") == :hint
+  expect parse(each("oops", " OOPS ")) == :undo
   expect parse("burn 4") == :move(:burn(4))
   expect parse(each("", "  ", "next")) == :next
 }

@@ -10,7 +10,7 @@ import ./narration
 import ./puppets { Fact, Nose, Seat, name_of }
 import ./rival { Level }
 import ./soundness { all_conclusions, is_sound }
-import ./stage { can_all_stand }
+import ./stage { Stage, can_all_stand }
 
 const rules = """
   Hand statement cards to the puppets, a card each turn. All that an honest
@@ -31,6 +31,7 @@ const rules = """
 const command_list = """
     2 Cy     give your card 2 to Cy ("2 c" will do)
     burn 2   throw away card 2, if no puppet can take it
+    oops     undo the latest move, unless it led to a point (once each per act)
     try      rehearse moves for both sides in turn, as in "try 3 Cy, 2 Bo"
     hint     show the best move, and best play to the end of the act
     why Cy   explain Cy's nose, or why it's undecided
@@ -44,20 +45,31 @@ const act_is_over = "This act is over."
 
 type Turn { player: Player, act_number: Int, cards_left: Int }
 
+// The argument explains just the noses that are forced, from what's on the stage.
+spec fn explains(argument: [Step], stage: Stage) -> Bool {
+  is_sound(argument, stage.statements, []) and every fact: Fact {
+    all_conclusions(argument).has(fact) == stage.forces(fact.seat, fact.nose)
+  }
+}
+
+// The game as it stood just before a person's move.
+type Checkpoint { duel: Duel, argument: List<Step> }
+  claim explains(@argument, @duel.act.stage)
+
+type UndoRefusal = act_is_over | no_move | already_undone(Troupe) | point_was_won
+
 pub type Session {
   seed: Int,
   computer: Level?,  // It's player two, unless two people are playing.
   duel: Duel,
   argument: List<Step> = [],
+  checkpoint: Checkpoint? = none,  // This is where `oops` would go back to.
+  have_undone: List<Troupe> = [],  // These sides have spent their `oops` in this act.
   hinted_turns: List<Turn> = [],
   has_quit: Bool = false,
   output: List<Text> = [],
 }
-  // The argument explains just the noses that this act has forced so far, from what's on the stage.
-  claim is_sound(@argument, @duel.act.stage.statements, [])
-  claim every fact: Fact {
-    all_conclusions(@argument).has(fact) == @duel.act.stage.forces(fact.seat, fact.nose)
-  }
+  claim explains(@argument, @duel.act.stage)
 
 pub fn Session.new(seed: Int, computer: Level?) -> Session {
   var session = Session { seed, computer, duel: Duel.new(Deal.shuffled(seed)) }
@@ -100,6 +112,7 @@ fn Session.obey(edit self, command: Command) {
 
   match command {
     :move(typed) => @attempt(typed)
+    :undo => @attempt_undo()
     :rehearse(moves) => {
       @say_lines(@rehearsal(moves))
       @prompt()
@@ -119,6 +132,8 @@ fn Session.obey(edit self, command: Command) {
     :next if @duel.is_at_interval() => {
       @duel.begin_second_act()
       @argument.clear()
+      @checkpoint = none
+      @have_undone.clear()
       @begin_act()
     }
     :next => @prompt()
@@ -145,6 +160,7 @@ fn Session.move_for(self, typed: TypedMove) -> Move {
 
 fn Session.attempt(edit self, typed: TypedMove) {
   move = @move_for(typed)
+  before = Checkpoint { duel: @duel, argument: @argument }
   @play(move) catch refusal {
     @say_refusal(refusal, typed.number())
     if refusal is :contradiction(_) and @duel.act.can_burn(move.card()) {
@@ -155,8 +171,49 @@ fn Session.attempt(edit self, typed: TypedMove) {
     return
   }
 
+  @checkpoint = before
   @let_computer_move()
   @show_position()
+}
+
+fn Session.attempt_undo(edit self) {
+  undone = @undo() catch refusal {
+    @say(match refusal {
+      :act_is_over => act_is_over
+      :no_move => "There's no move to undo."
+      :already_undone(troupe) => "{troupe.title} has already undone a move in this act."
+      :point_was_won => "That move led to a point, and a point is never taken back."
+    })
+
+    @prompt()
+    return
+  }
+
+  mover = @duel.act.turn()
+  for at, move in reverse undone {
+    troupe = if at == 0 { mover } else { mover.rival() }
+    @say("{troupe.title} picks up \"{move.card().words}.\"")
+  }
+
+  @show_position()
+}
+
+// Returns the person's move and any reply by the computer, or fails with an UndoRefusal.
+fn Session.undo(edit self) -> List<Move> {
+  if @duel.act.is_over() { fail UndoRefusal.act_is_over }
+  before = @checkpoint else fail UndoRefusal.no_move
+  mover = before.duel.act.turn()
+  if @have_undone.has(mover) { fail UndoRefusal.already_undone(mover) }
+  if Player.all.any(player => before.duel.total(player) < @duel.total(player)) {
+    fail UndoRefusal.point_was_won
+  }
+
+  undone = copy @duel.moves[before.duel.moves.size..]
+  @duel = before.duel
+  @argument = before.argument
+  @checkpoint = none
+  @have_undone.push(mover)
+  undone
 }
 
 fn Session.let_computer_move(edit self) {

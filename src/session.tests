@@ -393,11 +393,13 @@ test "a rehearsal of the duel's last move doesn't end it" {
   expect not session.is_finished()
 }
 
-test "the opening screen and the help both list try and hint" {
+test "the opening screen and the help both list try, hint and oops" {
   var session = Session.new(12, none)
   for printed in [session.take_output(), session.reply_to("help")] {
     expect printed.any(line => line.starts_with("  try "))
     expect printed.any(line => line.starts_with("  hint "))
+    expect printed.any(line => line.starts_with("  oops "))
+    expect printed.all(line => line.size < 80)
   }
 }
 
@@ -520,4 +522,129 @@ test "a hint counts once in a turn, whatever else is typed, and again on that tu
   second_act = ["hint"] + opening[..1] + ["hint"] + opening[1..] + ["3 f"]
   expect review_in(last_reply(sample_seed, first_act + [""] + second_act)).last()
     == "Turns with a hint: Player One 2, Player Two 1."
+}
+
+test "oops puts a card back, and the turn is played again" {
+  var session = Session.new(12, none)
+  start = session.reply_to("stage")
+  session.respond("2 Cy")
+  expect session.reply_to("oops") == [`Red picks up "My left neighbor lies."`] + start
+  expect start.has("  2  My left neighbor lies.") and start.last() == "Your move, Red?"
+  expect session.reply_to("ways")[0].starts_with("64 consistent assignments")
+  expect session.reply_to("2 Bo")[1] == `Red gives Bo "My left neighbor lies."`
+}
+
+test "oops puts back the computer's reply too, and it replies the same way again" {
+  var session = Session.new(12, :normal)
+  start = session.reply_to("stage")
+  played = session.reply_to("1 Ada")
+  expect played.has(`Blue gives Cy "Both my neighbors are honest."`)
+  expect session.reply_to("oops")
+    == [`Blue picks up "Both my neighbors are honest."`, `Red picks up "At least four of us lie."`]
+      + start
+  expect session.reply_to("1 Ada") == played
+}
+
+test "oops needs a move since the last one, and goes back no further" {
+  var session = Session.new(12, none)
+  expect session.reply_to("oops") == ["There's no move to undo.", "Your move, Red?"]
+  session.respond("2 Bo")
+  position = session.reply_to("stage")
+  session.respond("1 Cy")
+  expect session.reply_to("oops")
+    == [`Blue picks up "At least one of my neighbors lies."`] + position
+  expect session.reply_to("oops") == ["There's no move to undo.", "Your move, Blue?"]
+  expect session.reply_to("stage") == position and position.has(`  Bo:  "My left neighbor lies."`)
+}
+
+test "each person has one oops in an act, which is charged to the one who moved" {
+  var session = Session.new(12, none).after(["2 Cy", "oops", "2 Bo"])
+  for _ in 0..2 {
+    expect session.reply_to("oops")
+      == ["Red has already undone a move in this act.", "Your move, Blue?"]
+  }
+
+  session.respond("1 Cy")
+  expect session.reply_to("OOPS")[0] == `Blue picks up "At least one of my neighbors lies."`
+  session.respond("1 Cy")
+  expect session.reply_to("oops")
+    == ["Blue has already undone a move in this act.", "Your move, Red?"]
+}
+
+test "oops undoes a burn, whatever was asked or refused since" {
+  var session = Session.new(12, none).after(["3 Fay"])
+  position = session.reply_to("stage")
+  session = session.after(["burn 3", "why Eli", "try 1 Bo"])
+  expect session.reply_to("2 Ada")[0].starts_with("That card speaks of a neighbor")
+  expect session.reply_to("oops") == [`Blue picks up "My own nose will grow."`] + position
+  expect session.duel.act.hand(:blue).size == 4 and position.last() == "Your move, Blue?"
+  expect position.has(`  Fay: "My nose matches my left neighbor's."`)
+  expect session.reply_to("why Eli")[0] == "Here's why Eli is honest:"
+}
+
+test "oops doesn't reach into a finished act, and a turn that's played again has one hint" {
+  var session = Session.new(12, :normal)
+  hint = session.reply_to("hint")
+  session = session.after(["1 Ada", "oops"])
+  expect session.reply_to("hint") == hint
+  session = session.after(["3 Fay", "1 Bo", "2 Bo"])
+  expect session.reply_to("oops")
+    == ["This act is over.", "That's the end of act 1. Press Enter to change sides."]
+  session.respond("")
+  expect session.reply_to("oops") == ["There's no move to undo.", "Your move, Blue?"]
+  session = session.after(["2 Cy", "4 Cy", "burn 3"])
+  expect review_in(session.reply_to("1 Eli")) == [
+    "Where the duel turned:",
+    "  Act 1, turn 1: you gave away 2.",
+    `    Red gave Fay "My nose matches my left neighbor's."`,
+    `    Best was to give Bo "My left neighbor lies."`,
+    "  Act 2, turn 2: you gave away 2.",
+    `    Blue gave Cy "Everyone to my right lies."`,
+    `    Best was to give Bo "At least one of my neighbors lies."`,
+    "Given away: you 4, the computer 0.",
+    "Turns with a hint: you 1.",
+  ]
+}
+
+test "each act brings a new oops, and the review leaves out what was undone" {
+  var session = Session.new(30, none)
+  for lines in [almost_drawn[..5], almost_drawn[5..]] {
+    session.respond("1 Ada")
+    expect session.reply_to("oops")[0] == `Red picks up "Exactly three of us lie."`
+    session = session.after(lines)
+  }
+
+  reply = session.reply_to("3 Eli")
+  expect reply == last_reply(30, almost_drawn + ["3 Eli"])
+  expect reply.any(line => line.ends_with("In all: Player One 6, Player Two 6."))
+  expect review_in(reply).filter(line => not line.starts_with("    ")) == [
+    "Where the duel turned:",
+    "  Act 1, turn 2: Player Two gave away 1.",
+    "  Act 1, turn 3: Player One gave away 2.",
+    "  Act 2, turn 1: Player Two gave away 1.",
+    "Given away: Player One 2, Player Two 2.",
+  ]
+}
+
+const point_stays = "That move led to a point, and a point is never taken back."
+
+test "oops never takes back a point, and isn't spent by trying" {
+  var session = Session.new(12, none).after(["3 Fay"])
+  before = copy session
+  expect session.reply_to("oops") == [point_stays, "Your move, Blue?"]
+  expect session == before
+  session = session.after(["burn 3", "1 Ada"])
+  expect session.reply_to("oops")[0] == `Red picks up "At least four of us lie."`
+}
+
+test "a spent oops is the reason that's given, even if the move scored" {
+  expect last_reply(12, ["2 Cy", "oops", "3 Fay", "oops"])
+    == ["Red has already undone a move in this act.", "Your move, Blue?"]
+}
+
+test "a point from the computer's reply stays too, whoever won it" {
+  var session = Session.new(12, :normal).after([each("2 Cy", "1 Bo")])
+  before = copy session
+  expect session.reply_to("oops") == [point_stays, "Your move, Red?"]
+  expect session == before
 }
