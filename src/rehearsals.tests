@@ -90,7 +90,7 @@ test "trying and hinting change nothing that's printed later, but for the count 
 ) {
   var plain = Session.new(seed, computer), coached = copy plain, rng = random.new(seed)
   moves = all_moves()
-  lines = moves + names.map(name => "why {name}") + ["", "ways", "stage"]
+  lines = moves + names.map(name => "why {name}") + ["", "ways", "stage", "oops"]
   while not plain.is_finished() {
     if rng.below(8) == 0 { coached.respond("hint") }
     coached.respond("try {List.filled_by(3, _ => moves[rng.below(moves.size)]).join(", ")}")

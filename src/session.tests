@@ -141,15 +141,16 @@ test "in any duel, the noses that were explained are the ones that are forced" (
   is_solo: Bool,
 ) {
   var session = Session.new(seed, if is_solo { :easy } else { none })
-  var rng = random.new(seed), lines: List<Text> = ["next", "ways", "hint"]
+  var rng = random.new(seed), lines: List<Text> = ["next", "ways", "hint", "oops"]
   for seat in 0..seat_count { lines.push("why {name_of(seat)}") }
   for number in 1..=4 {
     lines.push("burn {number}")
     for seat in 0..seat_count { lines.push("{number} {name_of(seat)}") }
   }
 
-  // Each pass has a move that's allowed: sixteen turns at most, and the interval.
-  for _ in 0..17 {
+  // Each pass has a move that's allowed: sixteen turns at most, four that are undone, and the
+  // interval.
+  for _ in 0..21 {
     rng.shuffle(edit lines)
     for line in lines {
       if session.is_finished() { break }
@@ -647,4 +648,51 @@ test "a point from the computer's reply stays too, whoever won it" {
   before = copy session
   expect session.reply_to("oops") == [point_stays, "Your move, Red?"]
   expect session == before
+}
+
+test "a hint on a turn that's then undone still counts, and only once if that turn comes again" {
+  first_turns: List<Text> = ["2 Cy", "hint", "oops", "2 Bo", each("stage", "hint")]
+  var session = Session.new(12, none).after(first_turns), reply = List<Text>()
+  while not session.is_finished() {
+    reply = session.reply_to(if session.duel.act.is_over() { "" } else { first_legal(session) })
+  }
+
+  expect review_in(reply).last() == "Turns with a hint: Player One 0, Player Two 1."
+}
+
+fn first_legal(session: Session) -> Text {
+  match rival.legal_moves(session.duel.act)[0] {
+    :give(card, seat) => "{session.duel.deal.number_of(card)} {name_of(seat)}"
+    :burn(card) => "burn {session.duel.deal.number_of(card)}"
+  }
+}
+
+test "moves that are undone, and an oops that's refused, change nothing that's printed later" (
+  seed: Int,
+  computer: Level?,
+) {
+  var plain = Session.new(seed, computer), clumsy = copy plain, rng = random.new(seed)
+  var moves = List<Text>(), questions: List<Text> = ["", "ways", "stage", "hint"]
+  for number in 1..=4 { moves.push("burn {number}") }
+  for seat in 0..seat_count {
+    questions.push("why {name_of(seat)}")
+    for number in 1..=4 { moves.push("{number} {name_of(seat)}") }
+  }
+
+  lines = moves + questions
+  while not plain.is_finished() {
+    // A mistyped move is only kept in this duel if it was made and then undone.
+    var trial = clumsy.after([moves[rng.below(moves.size)]])
+    if trial.duel != clumsy.duel and not trial.is_finished() {
+      before = copy trial
+      if trial.reply_to("oops")[0].contains("picks up") {
+        clumsy = trial
+      } else {
+        expect trial == before
+      }
+    }
+
+    line = lines[rng.below(lines.size)]
+    expect clumsy.reply_to(line) == plain.reply_to(line)
+  }
 }

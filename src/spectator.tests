@@ -52,7 +52,9 @@ type Tally {
   explained: List<Fact> = [],
   first_act_points: List<Int>? = none,
   first_act_moves: List<Move> = [],
-  has_had_hint: Bool = false,  // This is for the current turn.
+  has_moved_since_oops: Bool = false,  // The computer's moves don't count.
+  sides_that_undid: List<Int> = [],
+  hinted_turns: List<Int> = [],  // These are in the current act.
   turns_with_hint: List<Int> = [0, 0],
 }
 
@@ -276,7 +278,6 @@ fn Tally.see_move(edit self, edit screen: Screen) -> Move {
 
   expect @dealt(@mover()).has(move.card()) and not @has_used(move.card())
   @moves.push(move)
-  @has_had_hint = false
   news = @forced().filter(fact => not @explained.has(fact))
   if news.is_empty() {
     screen.shows(["No new nose is forced."])
@@ -336,6 +337,7 @@ fn Tally.see_attempt(edit self, edit screen: Screen, number: Int, seat: Seat?) {
   } else {
     wanted: Move = if seat is some(speaker) { :give(card, speaker) } else { :burn(card) }
     expect @see_move(edit screen) == wanted
+    @has_moved_since_oops = true
     return @see_play_go_on(edit screen)
   }
 
@@ -399,8 +401,39 @@ fn Tally.see_hint(edit self, edit screen: Screen) {
   }
 
   player = if @first_act_points is none { @mover() } else { 1 - @mover() }
-  if not @has_had_hint { @turns_with_hint[player] += 1 }
-  @has_had_hint = true
+  if not @hinted_turns.has(@moves.size) { @turns_with_hint[player] += 1 }
+  @hinted_turns.push(@moves.size)
+}
+
+// Takes the last move off the tally, and returns the line that announces that.
+fn Tally.pick_up(edit self) -> Text {
+  move = @moves.pop() else panic("nobody has moved")
+  @statements.retain(statement => statement.card != move.card())
+  "{sides[@mover()]} picks up \"{move.card().words}.\""
+}
+
+fn Tally.see_oops(edit self, edit screen: Screen) {
+  if @act_is_over() {
+    screen.shows(["This act is over."])
+  } else if not @has_moved_since_oops {
+    screen.shows(["There's no move to undo."])
+  } else {
+    var earlier = copy self
+    lines = List.filled_by(if @is_solo { 2 } else { 1 }, _ => earlier.pick_up())
+    side = earlier.mover()
+    if @sides_that_undid.has(side) {
+      screen.shows(["{sides[side]} has already undone a move in this act."])
+    } else if earlier.forced() != @forced() {
+      screen.shows(["That move led to a point, and a point is never taken back."])
+    } else {
+      screen.shows(lines)
+      self = Tally { ..earlier, has_moved_since_oops: false }
+      @sides_that_undid.push(side)
+      return @see_position(edit screen)
+    }
+  }
+
+  @see_prompt(edit screen)
 }
 
 fn Tally.see_reply(edit self, edit screen: Screen, typed: Str) {
@@ -413,12 +446,16 @@ fn Tally.see_reply(edit self, edit screen: Screen, typed: Str) {
         explained: [],
         first_act_points: [@points(0), @points(1)],
         first_act_moves: @moves,
+        has_moved_since_oops: false,
+        sides_that_undid: [],
+        hinted_turns: [],
       }
 
       return @see_act_begin(edit screen)
     }
     ["next"] => {}
     ["stage"] => return @see_position(edit screen)
+    ["oops"] => return @see_oops(edit screen)
     ["help"] => screen.skip_help()
     ["hint"] => @see_hint(edit screen)
     ["ways"] => @see_ways(edit screen)
@@ -438,6 +475,7 @@ fn Screen.skip_help(edit self) {
 // Every command that can be typed, apart from `quit`, and `try`, which rehearsals.tests covers.
 fn all_commands() -> List<Text> {
   var commands: List<Text> = ["next", "stage", "help", "hint", "ways", "dance"]
+  commands.grow_by(8, "oops")  // It has to come soon after a move to do anything.
   commands.append(names.map(name => "why {name}"))
   for number in 1..=4 {
     commands.push("burn {number}")

@@ -40,6 +40,12 @@ expect_line '^The curtain falls(, and the duel goes to| on a draw)'
 awk '{ print "hint"; print }' moves | "$PROGRAM" --two-players --seed 12 > out
 expect_line '^Turns with a hint: Player One [1-8], Player Two [1-8]\.$'
 
+# An oops after every attempt. The duel still ends, and each person undoes one move in each act.
+awk '{ print; print "oops" }' moves | "$PROGRAM" --two-players --seed 12 > out
+expect_line '^The curtain falls(, and the duel goes to| on a draw)'
+[ "$(grep -c '^Red picks up' out)" = 2 ]
+[ "$(grep -c '^Blue picks up' out)" = 2 ]
+
 # A huge rehearsal is read to its end, and stops at its first refusal.
 for last in '2 Bo' 'dance'; do
   printf 'try '; yes '3 Cy,' | head -n 2000000 | tr -d '\n'; echo "$last"
