@@ -48,12 +48,24 @@ same deal. The higher total wins.
 |-|-|
 | `2 Cy`, `2 c` or `give 2 to Cy` | give your card 2 to Cy |
 | `burn 2` | throw away a card that no puppet can take |
+| `oops` | put back the card that a person just played |
 | `try 3 Cy, 2 Bo` | rehearse some moves, for both sides in turn, without playing them |
 | `hint` | see the best move, and best play from it to the end of the act |
 | `why Cy` | see why Cy's nose is forced, or a consistent assignment each way |
 | `ways` | list the consistent assignments |
 | Enter or `next` | begin the second act |
 | `stage`, `help`, `quit` | see the stage again, read the rules, or leave |
+
+## Undoing a move
+`oops` undoes the latest move that a person made in this act, and the computer's reply with it. Then
+the duel goes on as if that move had never been made, though any hints still count.
+
+    Blue picks up "Both my neighbors are honest."
+    Red picks up "At least four of us lie."
+
+Each person has one `oops` in each act, and it's charged to the one whose move is undone. It can't
+go back twice in a row, or into an act that's over. A point is never taken back, so it's also
+refused if the move or the reply scored for either side. A refusal costs nothing.
 
 ## The coach
 `try` says what your moves would force and score, or why one would be refused. The sides take turns,
@@ -109,11 +121,20 @@ The referee:
 
 The duel:
 - It accepts and refuses moves just as the act does, with the same effect, and has at most sixteen
-  turns. Any move that the computer picks is legal.
+  turns, apart from any that are undone. Any move that the computer picks is legal.
 - It ends only when both acts have been played out. The second starts from the same deal with the
   sides swapped. If both are played alike, it's a draw.
 - A player's total is their points in both acts, and never falls. The higher total is the winner,
   and equal totals have none.
+
+Undoing:
+- `oops` brings back the very stage, hands, turn, record of moves and argument that there were
+  before the latest move that was typed and accepted, whatever was asked or refused since. Apart
+  from that, it only prints, and spends the `oops` of the side that moved.
+- It works exactly when the act isn't over, such a move has been made in this act and since the last
+  `oops`, that side hasn't spent its own in this act, and no point would be lost. Otherwise it
+  changes nothing but what's printed.
+- No command, `oops` included, lowers either player's total.
 
 The explanations ([src/soundness.stet](src/soundness.stet) says what "sound" means):
 - At every turn, the game holds a sound argument for all the noses that are forced, and for no
@@ -157,6 +178,9 @@ the program never crashes.
   generated duels its words are compared with what the real moves print.
 - The coach's choice between equally good moves, the words of hints and reviews, and the count of
   turns with a hint. The spectator works them all out with a plain search.
+- That all that's printed after an `oops` is as if the move had never been made. Generated duels
+  with undone moves are compared with the same duels without them. The spectator checks the cards
+  that are picked up, the reason for each refusal, and the count of hints.
 - Dealing, reading commands, the options and the exit codes.
 - How well the computer plays. At each level, its choice on every turn of twenty deals is compared
   with a plain search's. That `perfect` doesn't lose is also tried in whole duels.

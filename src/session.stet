@@ -71,7 +71,20 @@ pub type Session {
 }
   claim explains(@argument, @duel.act.stage)
 
+  // An `oops` only ever goes back to an earlier turn of this act.
+  claim if @checkpoint is some(before) { comes_before(before.duel, @duel) }
+
+spec fn comes_before(earlier: Duel, later: Duel) -> Bool {
+  earlier.deal == later.deal
+    and earlier.first_act == later.first_act
+    and earlier.first_moves == later.first_moves
+    and earlier.moves.size < later.moves.size
+    and earlier.moves == later.moves[..earlier.moves.size]
+}
+
 pub fn Session.new(seed: Int, computer: Level?) -> Session {
+  claim result.checkpoint is none and result.have_undone.is_empty()
+
   var session = Session { seed, computer, duel: Duel.new(Deal.shuffled(seed)) }
   session.say("THE PUPPETS WHO LIE")
   session.say_help()
@@ -88,6 +101,11 @@ pub fn Session.take_output(edit self) -> List<Text> { replace(edit @output, []) 
 
 pub fn Session.respond(edit self, line: Str) {
   require not @is_finished()
+
+  claim if commands.parse(line) fails { only_spoke(self, old self) }
+
+  // Nothing that's typed takes back a point.
+  claim every player: Player { @duel.total(player) >= (old @duel).total(player) }
 
   command = commands.parse(line) catch mistake {
     @say(mistake.advice)
@@ -109,6 +127,22 @@ fn Session.obey(edit self, command: Command) {
   claim if command is :hint {
     identical(self, Session { ..old self, output: @output, hinted_turns: @hinted_turns })
   }
+
+  claim if command is :move(typed) { is_after_move(self, old self, typed) }
+  claim if command is :undo { is_after_oops(self, old self) }
+
+  // Whatever is asked between a move and its `oops`, there's the same position to go back to.
+  claim if command is not :move(_) | :undo
+      and not (command is :next and (old @duel).is_at_interval()) {
+    @duel == old @duel and @checkpoint == old @checkpoint and @have_undone == old @have_undone
+  }
+
+  // Each act begins with no move to undo, and an `oops` for each side.
+  claim if command is :next and (old @duel).is_at_interval() {
+    @checkpoint is none and @have_undone.is_empty()
+  }
+
+  claim every player: Player { @duel.total(player) >= (old @duel).total(player) }
 
   match command {
     :move(typed) => @attempt(typed)
@@ -158,7 +192,27 @@ fn Session.move_for(self, typed: TypedMove) -> Move {
   typed.with_hand(@duel.deal.hand(@duel.act.turn()))
 }
 
+// A move keeps the position that it was made in, and one that's refused changes nothing.
+spec fn is_after_move(now: Session, then: Session, typed: TypedMove) -> Bool {
+  if not then.duel.act.is_legal(then.move_for(typed)) { return only_spoke(now, then) }
+  kept = now.checkpoint else return false
+  kept.duel == then.duel and kept.argument == then.argument and identical(now, Session {
+    ..then,
+    duel: now.duel,
+    argument: now.argument,
+    checkpoint: kept,
+    output: now.output,
+  })
+}
+
+spec fn only_spoke(now: Session, then: Session) -> Bool {
+  identical(now, Session { ..then, output: now.output })
+}
+
 fn Session.attempt(edit self, typed: TypedMove) {
+  claim is_after_move(self, old self, typed)
+  claim every player: Player { @duel.total(player) >= (old @duel).total(player) }
+
   move = @move_for(typed)
   before = Checkpoint { duel: @duel, argument: @argument }
   @play(move) catch refusal {
@@ -176,7 +230,28 @@ fn Session.attempt(edit self, typed: TypedMove) {
   @show_position()
 }
 
+// An `oops` brings back the position that was kept and spends the mover's, or changes nothing.
+spec fn is_after_oops(now: Session, then: Session) -> Bool {
+  kept = then.checkpoint else return only_spoke(now, then)
+  mover = kept.duel.act.turn()
+  has_scored = any troupe: Troupe { then.duel.act.points(troupe) > kept.duel.act.points(troupe) }
+  if then.duel.act.is_over() or then.have_undone.has(mover) or has_scored {
+    return only_spoke(now, then)
+  }
+
+  now.have_undone == then.have_undone + [mover] and identical(now, Session {
+    ..then,
+    duel: kept.duel,
+    argument: kept.argument,
+    checkpoint: none,
+    have_undone: now.have_undone,
+    output: now.output,
+  })
+}
+
 fn Session.attempt_undo(edit self) {
+  claim is_after_oops(self, old self)
+
   undone = @undo() catch refusal {
     @say(match refusal {
       :act_is_over => act_is_over
@@ -200,6 +275,9 @@ fn Session.attempt_undo(edit self) {
 
 // Returns the person's move and any reply by the computer, or fails with an UndoRefusal.
 fn Session.undo(edit self) -> List<Move> {
+  // The cards that are picked up are those of just the moves that the duel forgets.
+  claim if succeeds { @duel.moves + result == old @duel.moves }
+
   if @duel.act.is_over() { fail UndoRefusal.act_is_over }
   before = @checkpoint else fail UndoRefusal.no_move
   mover = before.duel.act.turn()
@@ -217,6 +295,8 @@ fn Session.undo(edit self) -> List<Move> {
 }
 
 fn Session.let_computer_move(edit self) {
+  claim every player: Player { @duel.total(player) >= (old @duel).total(player) }
+
   level = @computer else return
   if @duel.act.is_over() or @duel.player_of(@duel.act.turn()) == :one { return }
   @play(rival.choose(@duel.act, level, @seed)) catch _ { panic("the computer's move was refused") }
@@ -224,6 +304,7 @@ fn Session.let_computer_move(edit self) {
 
 fn Session.play(edit self, move: Move) {
   claim if fails Refusal.contradiction(culprits) { not can_all_stand(culprits) }
+  claim every player: Player { @duel.total(player) >= (old @duel).total(player) }
 
   mover = @duel.act.turn().title
   steps = @take_turn(move)
@@ -239,6 +320,7 @@ fn Session.play(edit self, move: Move) {
 // Returns the argument for the noses that the move forces, or fails with a Refusal.
 fn Session.take_turn(edit self, move: Move) -> List<Step> {
   claim if fails Refusal.contradiction(culprits) { not can_all_stand(culprits) }
+  claim every player: Player { @duel.total(player) >= (old @duel).total(player) }
 
   spec before = @duel.act.stage.statements
   @duel.play(move)
