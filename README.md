@@ -105,12 +105,17 @@ neighbors' noses match". That still goes case by case, and can take 70 lines. `w
 long with no counting card at all, when it goes back through many turns.
 
 ## What's proved
+The proofs cover what the game decides. Getting from the line that you type to the move that's
+played, and from each decision to the words on the screen, is only tested. So is what each card
+means, which puppets it fits, and whether it's a counting card. The game as a whole isn't proved
+never to crash or hang.
+
 The referee:
 - A puppet is called honest or lying exactly when every consistent assignment agrees, and no
   assignment is left untried.
-- A card that you hold, given on your turn to a puppet with the neighbors it names, is refused
-  exactly when it would leave no consistent assignment, and then as a contradiction. Any other
-  refusal names a rule that the move really breaks. A refused move changes nothing.
+- An otherwise legal card is refused as a contradiction exactly when it would leave no consistent
+  assignment. Any other refusal names a rule that the move really breaks. A refused move changes
+  nothing.
 - The statements blamed for a refusal are the refused card and some from the stage. They conflict,
   and no smaller set of the stage's statements and the refused card does.
 - A turn uses up the card that was played, and every other card stays in the hand that held it.
@@ -120,43 +125,40 @@ The referee:
   is to move has a legal move.
 
 The duel:
-- It accepts and refuses moves just as the act does, with the same effect, and has at most sixteen
-  turns, apart from any that are undone. Any move that the computer picks is legal.
-- It ends only when both acts have been played out. The second starts from the same deal with the
-  sides swapped. If both are played alike, it's a draw.
+- The referee's rules hold in both acts, and any move that the computer picks is legal.
+- There are at most sixteen turns, apart from any that are undone.
+- There's no result until both acts have been played out. The second starts from the same deal with
+  the sides swapped. If both are played alike, it's a draw.
 - A player's total is their points in both acts, and never falls. The higher total is the winner,
   and equal totals have none.
 
 Undoing:
-- `oops` brings back the very stage, hands, turn, record of moves and argument that there were
-  before the latest move that was typed and accepted, whatever was asked or refused since. Apart
-  from that, it only prints, and spends the `oops` of the side that moved.
-- It works exactly when the act isn't over, such a move has been made in this act and since the last
-  `oops`, that side hasn't spent its own in this act, and no point would be lost. Otherwise it
-  changes nothing but what's printed.
+- `oops` goes back to just before the latest move that a person made, whatever was asked or refused
+  since. The stage, hands, turn, record of moves and reasons for the noses are all as they were. It
+  spends the mover's `oops`, and changes nothing else.
+- It's refused in just four cases: the act is over; no person has moved in this act, or since the
+  last `oops` that worked; the mover has spent theirs in this act; or either side would lose a
+  point. A refused `oops` changes nothing.
 - No command, `oops` included, lowers either player's total.
 
-The explanations ([src/soundness.stet](src/soundness.stet) says what "sound" means):
-- At every turn, the game holds a sound argument for all the noses that are forced, and for no
-  others. Each step follows from the statements on the stage that it quotes, and from noses that
-  were found or supposed before it. Each supposition ends in a clash.
+The explanations:
+- At every turn, the game has a sound argument for all the noses that are forced, and for no others.
+  "[Sound](src/soundness.stet)" means that each step follows from the played cards that it quotes
+  and the noses found or supposed before it, and that each supposition ends in a clash.
 - A step quotes one statement, or else two or three counting cards whose speakers' noses it cites.
 - The argument for `why` is sound by itself, and reaches the nose in question.
 - Each contradiction has a sound argument from the blamed statements to a clash.
-- The search for these arguments always ends with one, unless it runs out of stack or memory.
+- The search for an argument after a move or a refusal always ends with one, unless it runs out of
+  stack or memory. That `why` always gets to its answer is only tested.
 
 The coach ([src/best_play.stet](src/best_play.stet) says what "best play" means):
-- `try` and `hint` change nothing but what's printed, and the count of turns with a hint.
+- `try` changes nothing, and `hint` changes only the count of turns with a hint.
 - Each of a hint's moves is legal in its turn, and no other move guarantees more. They end the act,
   with just the lead that best play gives.
 - The review finds every move of both acts that gave something away, in order, and no others. Each
   has its true amount and a best move.
 - The winner's margin is what the loser gave away minus what the winner did. In a draw the sums are
   equal.
-
-The proofs take as given which puppets each card fits, which assignments it allows, and which cards
-are counting cards. They stop before any text is read or written, and don't show that the rest of
-the program never crashes.
 
 ## What's only tested
 - That each card means what its words say, fits just the puppets with the neighbors it names, and is
@@ -171,9 +173,10 @@ the program never crashes.
 - The order of a refusal's statements, and the choice between equally small conflicts. In generated
   duels, they're compared with a search of every set.
 - That the rules on the screen say which puppets can't take which cards, for every card and seat.
-- That the screen shows what the referee decided. In generated duels, a spectator with its own tally
-  checks the noses, statements, hands, names, points, refusals, explanations and result, and that
-  the computer takes its own turns and no others.
+- That the move you type is the one that's played, and the screen shows what the referee decided. In
+  generated duels, a spectator with its own tally checks the noses, statements, hands, names,
+  points, refusals, explanations and result, and that the computer takes its own turns and no
+  others.
 - That a rehearsal tells what its moves would really do. It plays them in a copy of the game, and in
   generated duels its words are compared with what the real moves print.
 - The coach's choice between equally good moves, the words of hints and reviews, and the count of
