@@ -696,3 +696,60 @@ test "moves that are undone, and an oops that's refused, change nothing that's p
     expect clumsy.reply_to(line) == plain.reply_to(line)
   }
 }
+
+fn steps_in(reply: [Text]) -> List<Text> { reply.filter(line => line.trim().starts_with("- ")) }
+
+// With seed -229, these force Ada's nose the long way round. Then `1 Bo` forces it by itself.
+const roundabout: List<Text> = ["3 Ada", "3 Bo", "4 Bo", "1 Fay", "2 Eli", "4 Eli"]
+
+test "why takes the shortest way, even by a card that came after the nose was found" {
+  var session = Session.new(-229, none).after(roundabout + ["1 Bo"])
+  expect session.reply_to("why Ada") == [
+    "Here's why Ada is honest:",
+    `  - If Bo is honest, "My nose matches my left neighbor's" is true, and if not,`,
+    `    it's false. Either way, Ada is honest.`,
+    "Your move, Blue?",
+  ]
+  expect steps_in(session.reply_to("why Bo")).size == 2
+  expect steps_in(session.reply_to("why Cy")).size == 3
+  expect steps_in(session.reply_to("why Dot")).size == 7
+}
+
+test "why doesn't take a shorter way by a card that was picked up" {
+  reply = last_reply(-229, roundabout + ["1 Bo", "why Ada", "oops", "why Ada"])
+  expect steps_in(reply).size == 20 and not reply.join(" ").contains("My nose matches")
+  expect reply == last_reply(-229, roundabout + ["why Ada"])
+}
+
+test "a move's explanation passes over an easy step that leads the long way round" {
+  reply = last_reply(1865, ["1 Fay", "1 Ada", "4 Eli"])
+  expect reply[2] == "Now we know that Eli is honest, while Bo, Cy, Dot and Fay lie:"
+  steps = steps_in(reply)
+  expect steps.size == 5
+  expect steps[0] == "  - Suppose Eli lies."
+  expect steps[3] == "  - That's impossible, so Eli is honest."
+  expect steps[4].contains(`"At least four of us lie"`)
+  expect steps_in(last_reply(1865, ["try 1 Fay, 1 Ada, 4 Eli"])).last_items(5) == steps
+}
+
+test "an explanation that's long even at its shortest is printed whole" {
+  var session = Session.new(524, none).after(["1 Dot", "3 Dot", "2 Fay"])
+  reply = session.reply_to("2 Bo")
+  expect reply[2] == "Now we know that Ada, Bo, Cy and Fay lie:"
+  expect steps_in(reply).size == 32
+  expect steps_in(session.reply_to("why Cy")).size == 18
+  expect steps_in(session.reply_to("why Fay")).size == 14
+}
+
+test "a refusal is only argued from the statements that it shows, however long that takes" {
+  reply = last_reply(2000989, ["4 Dot", "1 Eli", "1 Ada", "3 Bo", "3 Cy", "4 Cy"])
+  expect reply[1..7] == [
+    "Refused! No assignment of noses is consistent with:",
+    `  Eli: "Exactly one of my neighbors lies."`,
+    `  Bo:  "My left neighbor lies."`,
+    `  Cy:  "Everyone to my right lies."`,
+    `  Cy:  "Exactly three of us lie."`,
+    "Here's why:",
+  ]
+  expect steps_in(reply).size == 31
+}
