@@ -4,6 +4,7 @@ import ./helpers { ada, bo, cy, eli, fay, says, stage_with }
 import ./narration
 import ./puppets { Seat }
 import ./reader { check, read_argument }
+import ./shortest { fewest_to_clash, fewest_to_find, steps_in }
 
 fn honest(seat: Seat) -> Fact { Fact { seat, nose: :honest } }
 
@@ -88,90 +89,67 @@ test "each step that counting cards can ever give says in English just what it m
   }
 }
 
-// A plain search for the fewest steps, with counting as the rules describe it. It shares with the
-// game only what one card shows at a glance.
-type Model {
-  statements: List<Statement>,
-  singles: List<Clue>,
-  lengths: Map<(Worlds, Worlds?), Int> = Map(),
-}
-
-fn Model.new(statements: [Statement]) -> Model {
-  Model { statements, singles: statements.map(statement => Clue.new([statement])) }
-}
-
-// What could be known after one step that supposes nothing. It's empty after a clash.
-fn Model.next_states(self, known: Worlds) -> List<Worlds> {
-  var states = List<Worlds>(), counted = known, card_count = 0
-  for at, clue in @singles {
-    match clue.read(known) {
-      :nothing_new => {}
-      :narrows_to(narrowed) => states.push(narrowed)
-      :clashes => states.push(Worlds { bits: 0 })
-    }
-
-    statement = @statements[at]
-    if statement.card.words.contains(" of us ")
-        and known.agreed_nose(statement.speaker) is not none {
-      counted = counted.intersection(clue.allowed)
-      card_count += 1
-    }
-  }
-
-  if card_count >= 2 and counted.size() <= 1 and counted != known { states.push(counted) }
-  states
-}
-
-// With no goal, the steps have to end in a clash.
-fn Model.fewest_steps(edit self, known: Worlds, goal: Worlds?) -> Int {
-  if known.is_empty() or (goal is some(wanted) and known.is_within(wanted)) { return 0 }
-  if @lengths.get((known, goal)) is some(length) { return length }
-  var lengths = @next_states(known).map(next => 1 + @fewest_steps(next, goal))
-  var possible = known
-  for clue in @singles { possible = possible.intersection(clue.allowed) }
-  for seat in 0..seat_count {
-    for fact in [honest(seat), lying(seat)] {
-      if known.agreed_nose(seat) is none and possible.assuming(fact).is_empty() {
-        refutation = 2 + @fewest_steps(known.assuming(fact), none)
-        lengths.push(refutation + @fewest_steps(known.assuming(fact.opposite()), goal))
+// The game's search and the model both take each step as far as it goes. If a nose that's found
+// could spoil a later step, an argument that held back might be shorter than any that they try.
+test "knowing one more nose never spoils a step" {
+  card = each(Card.all)
+  for speaker in 0..seat_count {
+    if not card.fits(speaker) { continue }
+    clue = Clue.new([says(speaker, card)])
+    for known in all_states_of_knowledge() {
+      for seat in 0..seat_count {
+        for more in [known.assuming(honest(seat)), known.assuming(lying(seat))] {
+          if more.is_empty() { continue }
+          expect left_after(clue, more).is_within(left_after(clue, known))
+        }
       }
     }
   }
-
-  length = lengths.min() else panic("there's no argument")
-  @lengths[(known, goal)] = length
-  length
 }
 
-fn bullets(steps: [Step]) -> Int {
-  narration.narrate(steps).count(line => line.trim().starts_with("- "))
+fn left_after(clue: Clue, known: Worlds) -> Worlds {
+  match clue.read(known) {
+    :nothing_new => known
+    :narrows_to(narrowed) => narrowed
+    :clashes => Worlds { bits: 0 }
+  }
 }
 
-test "with counting cards in play, every argument is as short as can be" (seed: Int) {
+fn bullets(steps: [Step]) -> Int { steps_in(narration.narrate(steps)).size }
+
+test "every argument is as short as can be, however many counting cards there are" (seed: Int) {
   var rng = random.new(seed), deck = Card.all.filter(card => not card.is_counting())
+  var counting = Card.all.filter(card => card.is_counting())
   rng.shuffle(edit deck)
-  var hands = deck[..5] + [Card.most_honest, :most_lie, :half_lie]
-  rng.shuffle(edit hands)
+  rng.shuffle(edit counting)
+  for count in 0..=counting.size {
+    var hands = deck[..8 - count] + counting[..count]
+    rng.shuffle(edit hands)
+    expect_shortest_arguments(hands, edit rng)
+  }
+}
+
+// Offers each card to a random puppet.
+fn expect_shortest_arguments(hands: [Card], edit rng: random.Rng) {
   var stage = Stage.new(), argument = List<Step>()
   for card in hands {
     speaker = rng.below(seat_count)
     if not card.fits(speaker) { continue }
     if not stage.add(says(speaker, card)) {
       culprits = conflicts.culprits(stage.statements + [says(speaker, card)])
-      var model = Model.new(culprits)
-      expect bullets(explain_conflict(culprits)) == model.fewest_steps(worlds.all, none)
+      expect bullets(explain_conflict(culprits)) == fewest_to_clash(culprits)
       continue
     }
 
-    before = worlds.given(found_by(argument))
-    steps = explain_forced(stage, found_by(argument))
+    before = found_by(argument)
+    steps = explain_forced(stage, before)
     argument.extend(steps)
-    if stage.statements.count(statement => statement.card.is_counting()) < 2 { continue }
-    var model = Model.new(stage.statements)
-    expect bullets(steps) == model.fewest_steps(before, worlds.given(found_by(argument)))
+    expect bullets(steps) == fewest_to_find(found_by(argument), stage.statements, before)
     for fact in found_by(argument) {
       why = explain_nose(stage, argument, fact)
-      expect bullets(why) == model.fewest_steps(worlds.all, worlds.given([fact]))
+      expect bullets(why) == fewest_to_find([fact], stage.statements, [])
+      first_given = steps_behind(argument, fact, proof_only(stage.statements))
+      expect why == first_given or bullets(why) < bullets(first_given)
       var found = List<Fact>()
       expect not check(read_argument(narration.narrate(why)), stage.statements, edit found)
       expect found.has(fact)

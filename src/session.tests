@@ -2,6 +2,7 @@ import random
 import ./cards { Card }
 import ./helpers { sample_deal }
 import ./puppets { seat_count }
+import ./shortest { steps_in }
 
 // This seed deals Red:                    and Blue:
 //   1  My neighbors and I all lie           1  My own nose will grow
@@ -696,8 +697,6 @@ test "moves that are undone, and an oops that's refused, change nothing that's p
     expect clumsy.reply_to(line) == plain.reply_to(line)
   }
 }
-
-fn steps_in(reply: [Text]) -> List<Text> { reply.filter(line => line.trim().starts_with("- ")) }
 
 // With seed -229, these force Ada's nose the long way round. Then `1 Bo` forces it by itself.
 const roundabout: List<Text> = ["3 Ada", "3 Bo", "4 Bo", "1 Fay", "2 Eli", "4 Eli"]

@@ -3,11 +3,13 @@
 import random
 import ./act { Act, Deal, Move }
 import ./cards { Card, Statement }
+import ./deduction { Step }
 import ./model { Model }
 import ./puppets { Assignment, Fact, Nose, Seat, assignment_count, nose_of, seat_count }
 import ./reader { blanks, check, names, quote, read_argument, read_clause, seat_of }
 import ./rival { Level }
 import ./session { Session }
+import ./shortest { fewest_to_clash, fewest_to_find, steps_in }
 
 // The lines of a reply that haven't been checked yet.
 type Screen { lines: List<Text> }
@@ -32,6 +34,12 @@ fn Screen.indented(edit self) -> List<Text> {
   var found = List<Text>()
   while @lines.first() is some(line) and line.starts_with("  ") { found.push(@next()) }
   found
+}
+
+fn Screen.argument(edit self, step_count: Int) -> List<Step> {
+  lines = @indented()
+  expect steps_in(lines).size == step_count
+  read_argument(lines)
 }
 
 fn Screen.speeches(edit self) -> List<Statement> {
@@ -283,7 +291,8 @@ fn Tally.see_move(edit self, edit screen: Screen) -> Move {
     screen.shows(["No new nose is forced."])
   } else {
     expect read_clause(screen.fills_in("Now we know that _:")) == news
-    expect not check(read_argument(screen.indented()), @statements, edit @explained)
+    steps = screen.argument(fewest_to_find(news, @statements, @explained))
+    expect not check(steps, @statements, edit @explained)
     expect @explained.sorted_by(fact => fact.seat) == @forced()
   }
 
@@ -315,7 +324,7 @@ fn Tally.see_contradiction(self, edit screen: Screen, refused: Statement, number
 
   screen.shows(["Here's why:"])
   var nothing = List<Fact>()
-  expect check(read_argument(screen.indented()), culprits, edit nothing)
+  expect check(screen.argument(fewest_to_clash(culprits)), culprits, edit nothing)
   if @is_useless(refused.card) {
     screen.shows(["No puppet can take this card, so you may pass with \"burn {number}\"."])
   }
@@ -348,7 +357,8 @@ fn Tally.see_why(self, edit screen: Screen, seat: Seat) {
   if @forced().first_where(fact => fact.seat == seat) is some(fact) {
     expect read_clause(screen.fills_in("Here's why _:")) == [fact]
     var found = List<Fact>()
-    expect not check(read_argument(screen.indented()), @statements, edit found) and found.has(fact)
+    steps = screen.argument(fewest_to_find([fact], @statements, []))
+    expect not check(steps, @statements, edit found) and found.has(fact)
     return
   }
 
