@@ -29,6 +29,8 @@
 12. Once a move is undone, the duel goes on as if it had never been made, with the same
     explanations, hints and computer's moves.
 13. An `oops` that's refused changes nothing.
+14. The argument that I'm shown has as few of the game's steps as any: from the stage after a move
+    or for `why`, and from the statements shown in a refusal.
 
 ## Other rules that a player would notice
 - A deal is eight different cards from a deck of twenty. Nobody draws more.
@@ -43,10 +45,10 @@
   says whose each is and whether it's true, and says how many of the six can then lie. It ends in a
   clash, or makes all the remaining puppets honest or all of them liars, and names the noses that
   it relies on.
-- An argument counts wherever that makes it shorter. It's measured in steps, and "Suppose" and
-  "That's impossible" are one each.
-- `why` repeats the steps that were given when the nose was found. But once two counting cards are
-  on the stage, it gives a shorter argument if there is one, which may use cards played since.
+- An argument is measured in steps, and "Suppose" and "That's impossible" are one each. After a
+  move, it starts from the noses already known and reaches all the new ones. It's never cut short.
+- `why` starts from nothing, and may use any card now on the stage. It repeats the steps that first
+  found the nose if no argument is shorter.
 - Against the computer, the person is Red in the first act. The levels look 1, 2, 4 and 8 turns
   ahead, so the best result against `perfect` is a draw. The default is `normal`.
 - Equal totals are a draw.

@@ -1,4 +1,4 @@
-// Finds short arguments, of the kind that a person would give, for what the referee has decided.
+// Finds the shortest argument, in steps that a person would take, for what the referee has decided.
 part routes
 
 import ./cards { Card, Statement }
@@ -45,8 +45,8 @@ fn length_of(steps: [Step]) -> Int {
   steps.sum(step => if step is :refute(_, inner) { 2 + length_of(inner) } else { 1 })
 }
 
-// Argues from nothing to one forced nose, by the steps that first found it unless counting cards
-// are in play and there's a shorter way.
+// Argues from nothing to one forced nose, by the steps that first found it unless there's a
+// shorter way.
 pub fn explain_nose(stage: Stage, argument: [Step], fact: Fact) -> List<Step> {
   proved require is_sound(argument, stage.statements, []) and all_conclusions(argument).has(fact)
   proved require stage.forces(fact.seat, fact.nose)
@@ -54,7 +54,6 @@ pub fn explain_nose(stage: Stage, argument: [Step], fact: Fact) -> List<Step> {
   claim is_sound(result, stage.statements, []) and all_conclusions(result).has(fact)
 
   recalled = steps_behind(argument, fact, proof_only(stage.statements))
-  if not can_count(stage.statements) { return recalled }
   fresh = argue(stage, [], [fact])
   if length_of(fresh) < length_of(recalled) { fresh } else { recalled }
 }
@@ -152,13 +151,7 @@ fn argue(stage: Stage, explained: [Fact], wanted: [Fact]) -> List<Step> {
       known.agree_on(fact) == (explained.has(fact) or all_conclusions(steps).has(fact))
     }
 
-    // The easiest step can lead away from a count that would settle everything.
-    step = if can_count(stage.statements) {
-      search.step_toward(edit goal, known)
-    } else {
-      search.easiest_step(known, goal.pending(known))
-    }
-
+    step = search.step_toward(edit goal, known)
     proof soundness.one_more_step(steps, stage.statements, explained, step, known.facts())
     prove every world: Assignment {
       if is_consistent(stage.statements, world) {
@@ -418,8 +411,6 @@ fn groups_to_count(statements: [Statement]) -> List<List<Statement>> {
   }
 }
 
-fn can_count(statements: [Statement]) -> Bool { not groups_to_count(statements).is_empty() }
-
 fn Search.take_step(edit self, known: Worlds, tactic: Tactic) -> Step {
   proved require known.is_list_of_facts() and tactic.works(@statements, @clues, known)
   decreases (known.count(), 1)
@@ -432,29 +423,6 @@ fn Search.take_step(edit self, known: Worlds, tactic: Tactic) -> Step {
     :use_clue(clue) => clue.step(known) else panic("a plan only uses a clue that helps")
     :suppose(fact) => @refute(known, fact)
   }
-}
-
-// A step that finds one of the pending facts.
-fn Search.easiest_step(edit self, known: Worlds, pending: [Fact]) -> Step {
-  proved require known.is_list_of_facts() and not pending.is_empty()
-  proved require every fact in pending {
-    known.is_open(fact.seat) and rules_out(@statements, known.assuming(fact.opposite()))
-  }
-
-  claim @statements == old @statements and @clues == old @clues
-  claim follows(result, @statements, known.facts()) and result.gets_further(known)
-
-  for clue in @clues {
-    if clue.step(known) is some(step) { return step }
-  }
-
-  prove every fact in pending { known.assuming(fact.opposite()).is_list_of_facts() } by {
-    worlds.splitting(known, fact.seat)
-  }
-
-  lengths = pending.map(fact => @plan(known.assuming(fact.opposite())).length)
-  easiest = lengths.find_min_by(length => length) else panic("some fact is pending")
-  @refute(known, pending[easiest].opposite())
 }
 
 // Supposes a nose, and argues from it to a clash.

@@ -707,7 +707,7 @@ test "why takes the shortest way, even by a card that came after the nose was fo
     "Here's why Ada is honest:",
     `  - If Bo is honest, "My nose matches my left neighbor's" is true, and if not,`,
     `    it's false. Either way, Ada is honest.`,
-    "Your move, Blue?",
+    "No puppet can take any of your cards, Blue. Which will you burn?",
   ]
   expect steps_in(session.reply_to("why Bo")).size == 2
   expect steps_in(session.reply_to("why Cy")).size == 3
