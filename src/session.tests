@@ -362,11 +362,26 @@ test "a try that isn't all moves gets advice, and rehearses nothing" {
 test "a rehearsed move is refused for its usual reason, or because the act would be over" {
   ending: List<Text> = ["That was only a rehearsal.", "Your move, Red?"]
   expect headlines(last_reply(12, ["try burn 1"]))
-    == ["A puppet could still take card 1, so you can't burn it."] + ending
+    == ["A puppet could still take card 1, so Red can't burn it."] + ending
   expect headlines(last_reply(12, ["try 3 Cy, 2 Bo, 3 Bo"]))[5..]
-    == ["That would make it Red 2, Blue 3.", "You've already used card 3."] + ending
+    == ["That would make it Red 2, Blue 3.", "Red would already have used card 3."] + ending
   expect headlines(last_reply(12, ["try 3 Cy, 2 Bo, 1 Ada, 1 Bo"]))[8..]
     == ["That would make it Red 3, Blue 3.", "The act would be over by then."] + ending
+}
+
+test "a rehearsal's refusals name the side whose turn it would be, and a real move's say you" {
+  var session = Session.new(12, :normal).after(["1 Ada"])  // The computer replies with its card 4.
+  ending: List<Text> = ["That was only a rehearsal.", "Your move, Red?"]
+  expect headlines(session.reply_to("try 2 Bo, 4 Eli")).last_items(3)
+    == ["Blue has already used card 4."] + ending
+  expect headlines(session.reply_to("try 2 Bo, 1 Eli, 2 Fay")).last_items(3)
+    == ["Red would already have used card 2."] + ending
+  expect headlines(session.reply_to("try 1 Bo")) == ["Red has already used card 1."] + ending
+  expect headlines(session.reply_to("try 2 Bo, burn 1")).last_items(3)
+    == ["A puppet could still take card 1, so Blue can't burn it."] + ending
+  expect session.reply_to("1 Bo") == ["You've already used card 1.", "Your move, Red?"]
+  expect session.reply_to("burn 2")
+    == ["A puppet could still take card 2, so you can't burn it.", "Your move, Red?"]
 }
 
 test "a rehearsal can burn a card, but doesn't advise it" {
