@@ -50,6 +50,29 @@ fn as_rehearsed(line: Str) -> Text {
   "Then {words.replace(" is ", " would be ").replace(" are ", " would be ")}:"
 }
 
+// The side that the prompt at the end of a reply is for.
+fn side_to_move(reply: [Text]) -> Text {
+  if reply[reply.size - 1].contains("Red") { "Red" } else { "Blue" }
+}
+
+fn is_shown_holding(session: Session, side: Str, number: Str) -> Bool {
+  var viewer = copy session
+  position = reply_to(edit viewer, "stage")
+  heading = position.find_where(line => line.starts_with("{side}'s cards")) else panic("no hand")
+  hand = position[heading + 1..].split_where(line => not line.starts_with("  "))[0]
+  hand.any(line => line.starts_with("  {number}  "))
+}
+
+// A real refusal is said to whoever is moving. A rehearsed one has to name that side, and can only
+// say that a card has been used if it's missing from the hand that the screen really shows.
+fn as_rehearsed_refusal(line: Str, side: Str, start: Session) -> Text {
+  some([number]) =
+    blanks(line, "You've already used card _.") else return line.replace(" you ", " {side} ")
+
+  verb = if is_shown_holding(start, side, number) { "would already have" } else { "has already" }
+  "{side} {verb} used card {number}."
+}
+
 // Plays the moves between two people, and rewords what that prints.
 fn really_played(start: Session, moves: [Text]) -> List<Text> {
   var session = copy start, lines = List<Text>(), is_over = false
@@ -58,7 +81,9 @@ fn really_played(start: Session, moves: [Text]) -> List<Text> {
     reply = reply_to(edit session, move)
     score = score_in(reply) else {
       reason = reply[..reply.size - 1].filter(line => line != "" and not line.contains("may pass"))
-      return lines + [""] + reason
+      return lines
+        + [""]
+        + reason.map(line => as_rehearsed_refusal(line, side_to_move(reply), start))
     }
 
     lines.push("")
@@ -78,6 +103,9 @@ test "a rehearsal tells what its moves really do" (seed: Int) {
     reply = reply_to(edit session, "try {moves.join(", ")}")
     expect reply == expected + reply_to(edit session, "")
     expect reply.all(line => line.size < 80)
+
+    // Both sides move in a rehearsal, so only the prompt after it can speak to "you".
+    expect not reply[..reply.size - 1].any(line => line.lower_ascii().contains("you"))
     if ends_the_act(reply_to(edit session, moves[0])) and not session.is_finished() {
       session.respond("")
     }
