@@ -53,7 +53,9 @@
   ahead, so the best result against `perfect` is a draw. The default is `normal`.
 - Equal totals are a draw.
 - A rehearsal stops at the first move that would be refused or would come after the act's end. It
-  gives the usual reason, counts rehearsed statements as played, and doesn't advise burning.
+  gives the usual reason, counts rehearsed statements as played, and doesn't advise burning. Where a
+  real refusal says "you", it names the side whose turn it would be. That side "has already used" a
+  card that was really played or burned, and "would already have used" one that was only rehearsed.
 - A `try` with no moves, or with a part that isn't a move, rehearses nothing and gets advice, even
   at the interval. Any other `try` or `hint` at the interval gets `This act is over.`
 - Of equally good moves, the coach takes the lowest card number, then the leftmost puppet. The level

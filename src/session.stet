@@ -348,12 +348,21 @@ fn Session.rehearsal(self, moves: [TypedMove]) -> List<Text> {
 
   var trial = Session { ..self, output: [] }
   for typed in moves {
-    trial.rehearse(trial.move_for(typed)) catch refusal {
+    move = trial.move_for(typed)
+    side = trial.duel.act.turn()
+    number = typed.number()
+    trial.rehearse(move) catch refusal {
       if refusal is not :contradiction(_) { trial.say("") }
-      if refusal is :act_is_over {
-        trial.say("The act would be over by then.")
-      } else {
-        trial.say_refusal(refusal, typed.number())
+      match refusal {
+        :act_is_over => trial.say("The act would be over by then.")
+        :not_in_hand if @duel.act.hand(side).has(move.card()) => {
+          trial.say("{side.title} would already have used card {number}.")
+        }
+        :not_in_hand => trial.say("{side.title} has already used card {number}.")
+        :still_playable => {
+          trial.say("A puppet could still take card {number}, so {side.title} can't burn it.")
+        }
+        :missing_neighbor | :contradiction(_) => trial.say_refusal(refusal, number)
       }
 
       break
