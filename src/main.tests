@@ -92,6 +92,16 @@ test "a fresh deal gives its seed before anything is typed, and that seed repeat
   })
 }
 
+test "the last line is split in two if the seed makes it too wide" with scenarios {
+  input = each("quit\n", "")
+  with_game(() => {
+    expect run_command("--seed 123456789012345678", input: input).stdout.lines().last_items(2)
+      == ["The curtain falls early.", "To play this deal again, use --seed 123456789012345678."]
+    expect run_command("--seed 12345678901234567", input: input).stdout.lines().last()
+      == "The curtain falls early. To play this deal again, use --seed 12345678901234567."
+  })
+}
+
 test "a wrong option is refused" with scenarios {
   with_game(() => {
     expect run_command("--seed x").exit_code == 2
