@@ -1,7 +1,7 @@
 // These tests run the real main on a simulated machine.
-import server/scenarios { becomes_true, run_command, start_command }
+import server/scenarios { CommandResult, becomes_true, run_command, start_command }
 import ./act { Act, Deal }
-import ./puppets { name_of }
+import ./puppets { name_of, seat_count }
 
 fn with_game(scene: fn()) { scenarios.run(main, autostart: false, scene) }
 
@@ -99,6 +99,45 @@ test "the last line is split in two if the seed makes it too wide" with scenario
       == ["The curtain falls early.", "To play this deal again, use --seed 123456789012345678."]
     expect run_command("--seed 12345678901234567", input: input).stdout.lines().last()
       == "The curtain falls early. To play this deal again, use --seed 12345678901234567."
+  })
+}
+
+fn too_wide_in(run: CommandResult) -> List<Str> {
+  (run.stdout.lines() + run.stderr.lines()).filter(line => line.size > 79)
+}
+
+// Every command in turn, often enough to get through both acts.
+fn whole_duel() -> Text {
+  var round = "help\nhint\nways\nstage\noops\ndance\nwhy\ntry\n9 a\n1 z\n"
+  for seat in 0..seat_count { round.add("why {name_of(seat)}\n") }
+  for number in 1..=4 {
+    for seat in 0..seat_count {
+      round.add("try {number} {name_of(seat)}\n{number} {name_of(seat)}\n")
+    }
+
+    round.add("burn {number}\n")
+  }
+
+  "{round}\n".repeat(17)
+}
+
+test "no line is too wide, however long the seed is and however the game ends" with scenarios {
+  seed = "{each("", "-")}{"9223372036854775807"[..each(1..=19)]}"
+  with_game(() => {
+    for input in ["", "quit\n", whole_duel()] {
+      game = run_command("--seed {seed} --level easy", input: input)
+      expect too_wide_in(game) == []
+      expect game.stdout.ends_with("To play this deal again, use --seed {seed}.\n")
+      expect game.stdout.contains("The curtain falls early.") == (input is "" | "quit\n")
+    }
+  })
+}
+
+test "no line about the options is too wide" with scenarios {
+  options = each("--help", "--seed", "--seed x", "--level silly", "--level easy --two-players")
+  with_game(() => {
+    expect too_wide_in(run_command(options)) == []
+    expect too_wide_in(run_command("--seed {"9".repeat(100)}")) == []
   })
 }
 
