@@ -31,6 +31,7 @@
 13. An `oops` that's refused changes nothing.
 14. The argument that I'm shown has as few of the game's steps as any: from the stage after a move
     or for `why`, and from the statements shown in a refusal.
+15. No line is wider than 79 columns, whatever the seed.
 
 ## Other rules that a player would notice
 - A deal is eight different cards from a deck of twenty. Nobody draws more.
@@ -72,7 +73,7 @@
   turn counts once, and asking at the interval doesn't count. A hint still counts after an `oops`,
   and a turn that's played again is the same turn.
 - The same seed, level and moves give the same game. The seed is printed before the first act, and
-  again at the end or on `quit`.
+  again at the end or on `quit`, whose two sentences take a line each if they don't fit on one.
 - Commands ignore case, and any beginning of a puppet's name will do. A mistake costs no turn.
 - The end of the input is the same as `quit`, and exits with 0. A wrong option exits with 2, and
   input that can't be read with 1.

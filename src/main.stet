@@ -7,13 +7,12 @@ import ./session { Session }
 const fresh_seed_count = 1_000_000  // A fresh seed is short enough to type again.
 
 // A logic duel. Give the puppets statements that force your rival's to be liars.
+// The computer plays at the normal level unless you choose another.
 data Options {
   seed: Int?,         // play the deal with this number
-  level: Level?,      // how well the computer plays, which is normal if you leave it out
+  level: Level?,      // the computer's level
   two_players: Bool,  // play against another person at this keyboard
-}
-  where not two_players or level is none,
-    "--level is for the computer, so it can't go with --two-players"
+} where not two_players or level is none, "--level is for the computer, not for --two-players"
 
 Options is cli.Cli { seed as "--seed N", level as "--level" }
 

@@ -4,7 +4,7 @@ import ./cards { Statement }
 import ./deduction { Step }
 import ./puppets { Fact, Nose, name_of, seat_count }
 
-const page_width = 79
+pub const page_width = 79
 
 // Each step begins a line, and what's only supposed is indented further.
 pub fn narrate(steps: [Step], indent: Str = "  ") -> List<Text> {

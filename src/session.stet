@@ -118,7 +118,9 @@ pub fn Session.respond(edit self, line: Str) {
 
 pub fn Session.quit(edit self) {
   @has_quit = true
-  @say("The curtain falls early. {@how_to_replay()}")
+  sentences: List<Text> = ["The curtain falls early.", @how_to_replay()]
+  line = sentences.join(" ")
+  if line.size <= narration.page_width { @say(line) } else { @say_lines(sentences) }
 }
 
 fn Session.obey(edit self, command: Command) {
