@@ -91,18 +91,23 @@ When the duel ends, a review lists each move that gave some of that lead away:
     Turns with a hint: you 2.
 
 ## How long an explanation is
-Most take a few lines. The counting cards are "At least four of us are honest", "At least four of us
-lie" and "Exactly three of us lie". One step can use two or three of them together, once their
-speakers' noses are known or supposed:
+Each has as few of the game's steps as any argument does, where "Suppose" and "That's impossible"
+are one each. After a move, it goes from the noses already known to all the new ones. `why` starts
+from nothing, and may use any card now on the stage. A refusal uses just the statements shown.
+
+The counting cards are "At least four of us are honest", "At least four of us lie" and "Exactly three
+of us lie". One step can use two or three of them together, once their speakers' noses are known or
+supposed:
 
     - Ada lies, so Ada's "At least four of us lie" and "Exactly three of us lie"
       are both false. So at most two of the six lie. As Ada and Eli lie, Cy, Dot
       and Fay are honest.
 
-There's no limit on the length, and in random play about one explanation in a hundred runs over 24
-lines. Nearly all of those set a counting card against cards that don't count, such as "My two
-neighbors' noses match". That still goes case by case, and can take 70 lines. `why` can also run
-long with no counting card at all, when it goes back through many turns.
+In random play, half of all explanations take four lines or fewer, and nine in ten take twelve or
+fewer. About one in 200 runs over 24 lines, and is still printed whole. The longest set "Exactly
+three of us lie" against cards such as "My two neighbors' noses match", and have to go case by case.
+They take 36 steps after a move, 33 in a refusal and 31 for `why`, and up to about 60 lines. To see
+one, type `1 Cy`, `1 Cy`, `4 Bo` and `3 Eli` with `--seed 53 --two-players`.
 
 ## What's proved
 The proofs cover what the game decides. Getting from the line that you type to the move that's
@@ -167,9 +172,8 @@ The coach ([src/best_play.stet](src/best_play.stet) says what "best play" means)
 - The English of the explanations. Each step that any card or group of counting cards can give, in
   any seats and whatever is known, is read back from its sentences, and has to say the same.
   Suppositions are read back in generated games.
-- That an explanation counts wherever that's shorter. In generated acts, each refusal has as few
-  steps as a plain search finds, and so does every explanation once two counting cards are on the
-  stage. Otherwise, that one leaves out what it doesn't need is only tested by examples.
+- That each explanation is as short as any. In generated acts and duels, the steps after each move,
+  for each `why` and in each refusal are counted against a plain search's.
 - The order of a refusal's statements, and the choice between equally small conflicts. In generated
   duels, they're compared with a search of every set.
 - That the rules on the screen say which puppets can't take which cards, for every card and seat.
@@ -178,12 +182,14 @@ The coach ([src/best_play.stet](src/best_play.stet) says what "best play" means)
   points, refusals, explanations and result, and that the computer takes its own turns and no
   others.
 - That a rehearsal tells what its moves would really do. It plays them in a copy of the game, and in
-  generated duels its words are compared with what the real moves print.
+  generated duels its words are compared with what the real moves print, and the side that a
+  refusal names with whose turn it would be.
 - The coach's choice between equally good moves, the words of hints and reviews, and the count of
   turns with a hint. The spectator works them all out with a plain search.
 - That all that's printed after an `oops` is as if the move had never been made. Generated duels
   with undone moves are compared with the same duels without them. The spectator checks the cards
   that are picked up, the reason for each refusal, and the count of hints.
+- That no line is wider than 79 columns, in generated duels and with a seed of every length.
 - Dealing, reading commands, the options and the exit codes.
 - How well the computer plays. At each level, its choice on every turn of twenty deals is compared
   with a plain search's. That `perfect` doesn't lose is also tried in whole duels.

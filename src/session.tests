@@ -767,3 +767,11 @@ test "a refusal is only argued from the statements that it shows, however long t
   ]
   expect steps_in(reply).size == 31
 }
+
+test "the longest explanations are as long as the README says" {
+  after_move = last_reply(53, ["1 Cy", "1 Cy", "4 Bo", "3 Eli"])
+  expect steps_in(after_move).size == 36
+  expect after_move.split_where(line => line == "")[1].count(line => line.starts_with("  ")) == 60
+  expect steps_in(last_reply(17, ["2 Ada", "1 Bo", "3 Dot", "why Eli"])).size == 31
+  expect steps_in(last_reply(210, ["1 Eli", "3 Cy", "4 Bo", "2 Cy"])).size == 33
+}
