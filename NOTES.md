@@ -1,13 +1,5 @@
 # Notes
 
-## Open questions
-- Should `oops` be able to take back points? Its ticket undoes any latest move, but doesn't mention
-  points, and none of its cases undoes one that scored. Rule 4 says that a point is never taken
-  back, so for now `oops` is refused if the move or the computer's reply scored for either side.
-  That's common: of random early moves, it refuses about 85% against the computer, and 35% with two
-  players. It includes the ticket's own `2 Cy` on `--seed 12` against the computer, whose reply
-  scores. To allow these, rule 4 needs an exception for moves that are undone.
-
 ## Rules that must always hold
 1. A puppet is called honest or lying when every consistent assignment agrees, and only then.
 2. A card that would leave no consistent assignment is refused, and a refusal changes nothing. No

@@ -67,6 +67,9 @@ Each person has one `oops` in each act, and it's charged to the one whose move i
 go back twice in a row, or into an act that's over. A point is never taken back, so it's also
 refused if the move or the reply scored for either side. A refusal costs nothing.
 
+Be warned that `oops` is therefore often refused against the computer. It replies at once, and a
+reply that scores rules out undoing your move, even if yours scored nothing.
+
 ## The coach
 `try` says what your moves would force and score, or why one would be refused. The sides take turns,
 so each number is from the hand whose turn it would be. The computer doesn't reply.
