@@ -98,18 +98,18 @@ Each has as few of the game's steps as any argument does, where "Suppose" and "T
 are one each. After a move, it goes from the noses already known to all the new ones. `why` starts
 from nothing, and may use any card now on the stage. A refusal uses just the statements shown.
 
-The counting cards are "At least four of us are honest", "At least four of us lie" and "Exactly three
-of us lie". One step can use two or three of them together, once their speakers' noses are known or
-supposed:
+The counting cards are "At least four of us are honest", "At least four of us lie" and "Exactly
+three of us lie". One step can use two or three of them together, once their speakers' noses are
+known or supposed:
 
     - Ada lies, so Ada's "At least four of us lie" and "Exactly three of us lie"
       are both false. So at most two of the six lie. As Ada and Eli lie, Cy, Dot
       and Fay are honest.
 
 In random play, half of all explanations take four lines or fewer, and nine in ten take twelve or
-fewer. About one in 200 runs over 24 lines, and is still printed whole. The longest set "Exactly
-three of us lie" against cards such as "My two neighbors' noses match", and have to go case by case.
-They take 36 steps after a move, 33 in a refusal and 31 for `why`, and up to about 60 lines. To see
+fewer. About one in 200 runs over 24 lines, and is still printed whole. The longest of all take 36
+steps after a move, 33 in a refusal and 31 for `why`, on up to about 60 lines. They go case by case,
+as they set "Exactly three of us lie" against cards such as "My two neighbors' noses match". To see
 one, type `1 Cy`, `1 Cy`, `4 Bo` and `3 Eli` with `--seed 53 --two-players`.
 
 ## What's proved
