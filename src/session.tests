@@ -775,3 +775,79 @@ test "the longest explanations are as long as the README says" {
   expect steps_in(last_reply(17, ["2 Ada", "1 Bo", "3 Dot", "why Eli"])).size == 31
   expect steps_in(last_reply(210, ["1 Eli", "3 Cy", "4 Bo", "2 Cy"])).size == 33
 }
+
+test "a question mark prints just what help does" {
+  var session = Session.new(12, :normal)
+  expect session.reply_to("?") == session.reply_to("help")
+}
+
+test "why needs the name of a puppet" {
+  var session = Session.new(12, :normal)
+  expect session.reply_to("why") == [`Name a puppet, as in "why Cy".`, "Your move, Red?"]
+  expect session.reply_to("why Gus")
+    == ["The puppets are Ada, Bo, Cy, Dot, Eli and Fay, or A to F for short.", "Your move, Red?"]
+}
+
+test "a rehearsal's refusal is a paragraph of its own" {
+  var session = Session.new(12, :normal)
+  expect session.reply_to("try 2 Ada") == [
+    "",
+    "That card speaks of a neighbor that this puppet doesn't have.",
+    "",
+    "That was only a rehearsal.",
+    "Your move, Red?",
+  ]
+}
+
+test "questions and mistakes are still answered at the interval" {
+  var session = Session.new(12, none).after(["3 Cy", "2 Bo", "1 Ada"])
+  prompt = "That's the end of act 1. Press Enter to change sides."
+  expect session.reply_to("ways")
+    == ["1 consistent assignment, from Ada to Fay (H is honest, L is lying):", "  HHLLLL", prompt]
+  why = session.reply_to("why Ada")
+  expect steps_in(why).size == 3 and why.last() == prompt
+  expect session.reply_to("try") == [`List the moves to rehearse, as in "try 3 Cy, 2 Bo".`, prompt]
+}
+
+test "a hint can be to burn the act's last card" {
+  var session = Session.new(sample_seed, none).after(opening)
+  position = session.reply_to("3 Bo")
+  expect position.join("\n").contains("Red's cards (Player One):\n  (none left)\n")
+  expect session.reply_to("hint") == [
+    "Best for Blue: burn 1. With best play, Blue ends this act 1 behind.",
+    "  try burn 1",
+    "No puppet can take any of your cards, Blue. Which will you burn?",
+  ]
+}
+
+test "the review can say that a burn was best" {
+  var session = Session.new(44, none)
+    .after(["2 Ada", "1 Ada", "burn 1", "2 Cy", ""])
+    .after(["burn 1", "1 Ada", "2 Bo"])
+  reply = session.reply_to("2 Bo")
+  expect reply.any(line => line.ends_with("In all: Player One 4, Player Two 8."))
+  expect reply.has("The curtain falls, and the duel goes to Player Two!")
+  expect review_in(reply) == [
+    "Where the duel turned:",
+    "  Act 1, turn 1: Player One gave away 4.",
+    `    Red gave Ada "Exactly three of us lie."`,
+    `    Best was to burn "My own nose will grow."`,
+    "Given away: Player One 4, Player Two 0.",
+  ]
+}
+
+test "the review can say that a burn gave something away" {
+  var session = Session.new(15, none)
+    .after(["1 Ada", "1 Dot", "burn 3", "2 Ada", "2 Bo", "4 Dot", ""])
+    .after(["1 Ada", "1 Dot", "4 Ada", "2 Ada"])
+  reply = session.reply_to("2 Bo")
+  expect reply.any(line => line.ends_with("In all: Player One 5, Player Two 7."))
+  expect reply.has("The curtain falls, and the duel goes to Player Two!")
+  expect review_in(reply) == [
+    "Where the duel turned:",
+    "  Act 1, turn 3: Player One gave away 2.",
+    `    Red burned "My own nose will grow."`,
+    `    Best was to give Ada "Exactly three of us lie."`,
+    "Given away: Player One 2, Player Two 0.",
+  ]
+}
