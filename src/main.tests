@@ -1,7 +1,8 @@
 // These tests run the real main on a simulated machine.
 import server/scenarios { CommandResult, becomes_true, run_command, start_command }
 import ./act { Act, Deal }
-import ./puppets { name_of, seat_count }
+import ./puppets { name_of }
+import ./typing { all_moves, all_whys }
 
 fn with_game(scene: fn()) { scenarios.run(main, autostart: false, scene) }
 
@@ -109,15 +110,8 @@ fn too_wide_in(run: CommandResult) -> List<Str> {
 // Every command in turn, often enough to get through both acts.
 fn whole_duel() -> Text {
   var round = "help\nhint\nways\nstage\noops\ndance\nwhy\ntry\n9 a\n1 z\n"
-  for seat in 0..seat_count { round.add("why {name_of(seat)}\n") }
-  for number in 1..=4 {
-    for seat in 0..seat_count {
-      round.add("try {number} {name_of(seat)}\n{number} {name_of(seat)}\n")
-    }
-
-    round.add("burn {number}\n")
-  }
-
+  for why in all_whys() { round.add("{why}\n") }
+  for move in all_moves() { round.add("try {move}\n{move}\n") }
   "{round}\n".repeat(17)
 }
 

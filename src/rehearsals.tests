@@ -1,17 +1,14 @@
 // Compares what a rehearsal says with what the same moves do in a real duel.
 import random
-import ./reader { blanks, names }
+import ./reader { blanks }
 import ./rival { Level }
 import ./session { Session }
+import ./typing { all_moves, all_whys }
 
 fn reply_to(edit session: Session, line: Str) -> List<Text> {
   _ = session.take_output()
   session.respond(line)
   session.take_output()
-}
-
-fn all_moves() -> List<Text> {
-  [1, 2, 3, 4].flat_map(number => names.map(name => "{number} {name}") + ["burn {number}"])
 }
 
 fn score_in(reply: [Text]) -> Text? {
@@ -118,7 +115,7 @@ test "trying and hinting change nothing that's printed later, but for the count 
 ) {
   var plain = Session.new(seed, computer), coached = copy plain, rng = random.new(seed)
   moves = all_moves()
-  lines = moves + names.map(name => "why {name}") + ["", "ways", "stage", "oops"]
+  lines = moves + all_whys() + ["", "ways", "stage", "oops"]
   while not plain.is_finished() {
     if rng.below(8) == 0 { coached.respond("hint") }
     coached.respond("try {List.filled_by(3, _ => moves[rng.below(moves.size)]).join(", ")}")

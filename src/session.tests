@@ -3,6 +3,7 @@ import ./cards { Card }
 import ./helpers { sample_deal }
 import ./puppets { seat_count }
 import ./shortest { steps_in }
+import ./typing { all_moves, all_whys }
 
 // This seed deals Red:                    and Blue:
 //   1  My neighbors and I all lie           1  My own nose will grow
@@ -142,12 +143,7 @@ test "in any duel, the noses that were explained are the ones that are forced" (
   is_solo: Bool,
 ) {
   var session = Session.new(seed, if is_solo { :easy } else { none })
-  var rng = random.new(seed), lines: List<Text> = ["next", "ways", "hint", "oops"]
-  for seat in 0..seat_count { lines.push("why {name_of(seat)}") }
-  for number in 1..=4 {
-    lines.push("burn {number}")
-    for seat in 0..seat_count { lines.push("{number} {name_of(seat)}") }
-  }
+  var rng = random.new(seed), lines = all_moves() + all_whys() + ["next", "ways", "hint", "oops"]
 
   // Each pass has a move that's allowed: sixteen turns at most, four that are undone, and the
   // interval.
@@ -688,14 +684,8 @@ test "moves that are undone, and an oops that's refused, change nothing that's p
   computer: Level?,
 ) {
   var plain = Session.new(seed, computer), clumsy = copy plain, rng = random.new(seed)
-  var moves = List<Text>(), questions: List<Text> = ["", "ways", "stage", "hint"]
-  for number in 1..=4 { moves.push("burn {number}") }
-  for seat in 0..seat_count {
-    questions.push("why {name_of(seat)}")
-    for number in 1..=4 { moves.push("{number} {name_of(seat)}") }
-  }
-
-  lines = moves + questions
+  moves = all_moves()
+  lines = moves + all_whys() + ["", "ways", "stage", "hint"]
   while not plain.is_finished() {
     // A mistyped move is only kept in this duel if it was made and then undone.
     var trial = clumsy.after([moves[rng.below(moves.size)]])

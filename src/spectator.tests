@@ -10,6 +10,7 @@ import ./reader { blanks, check, names, quote, read_argument, read_clause, seat_
 import ./rival { Level }
 import ./session { Session }
 import ./shortest { fewest_to_clash, fewest_to_find, steps_in }
+import ./typing { all_moves, all_whys }
 
 // The lines of a reply that haven't been checked yet.
 type Screen { lines: List<Text> }
@@ -486,13 +487,7 @@ fn Screen.skip_help(edit self) {
 fn all_commands() -> List<Text> {
   var commands: List<Text> = ["next", "stage", "help", "hint", "ways", "dance"]
   commands.grow_by(8, "oops")  // It has to come soon after a move to do anything.
-  commands.append(names.map(name => "why {name}"))
-  for number in 1..=4 {
-    commands.push("burn {number}")
-    commands.append(names.map(name => "{number} {name}"))
-  }
-
-  commands
+  commands + all_whys() + all_moves()
 }
 
 // What a person would type to play as well as the computer does at this level.
