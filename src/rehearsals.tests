@@ -2,14 +2,7 @@
 import random
 import ./reader { blanks }
 import ./rival { Level }
-import ./session { Session }
-import ./typing { all_moves, all_whys }
-
-fn reply_to(edit session: Session, line: Str) -> List<Text> {
-  _ = session.take_output()
-  session.respond(line)
-  session.take_output()
-}
+import ./typing { Typist, all_moves, all_whys }
 
 fn score_in(reply: [Text]) -> Text? {
   found = try reply.filter_map(line => blanks(line, "This act: _. In all: _")).first()
@@ -21,17 +14,17 @@ fn ends_the_act(reply: [Text]) -> Bool {
 }
 
 // Moves that are mostly allowed, and may run past the end of the act.
-fn draw_moves(start: Session, edit rng: random.Rng) -> List<Text> {
-  var session = copy start, moves = List<Text>(), choices = all_moves()
+fn draw_moves(start: Typist, edit rng: random.Rng) -> List<Text> {
+  var typist = copy start, moves = List<Text>(), choices = all_moves()
   for _ in 0..=rng.below(9) {
     rng.shuffle(edit choices)
     allowed = choices.first_where(move => {
-      var trial = copy session
-      not trial.is_finished() and score_in(reply_to(edit trial, move)) is not none
+      var trial = copy typist
+      not trial.session.is_finished() and score_in(trial.reply_to(move)) is not none
     })
 
     move = if rng.below(6) == 0 { choices[0] } else { allowed else choices[0] }
-    if not session.is_finished() { session.respond(move) }
+    if not typist.session.is_finished() { _ = typist.reply_to(move) }
     moves.push(move)
   }
 
@@ -52,9 +45,9 @@ fn side_to_move(reply: [Text]) -> Text {
   if reply[reply.size - 1].contains("Red") { "Red" } else { "Blue" }
 }
 
-fn is_shown_holding(session: Session, side: Str, number: Str) -> Bool {
-  var viewer = copy session
-  position = reply_to(edit viewer, "stage")
+fn is_shown_holding(typist: Typist, side: Str, number: Str) -> Bool {
+  var viewer = copy typist
+  position = viewer.reply_to("stage")
   heading = position.find_where(line => line.starts_with("{side}'s cards")) else panic("no hand")
   hand = position[heading + 1..].split_where(line => not line.starts_with("  "))[0]
   hand.any(line => line.starts_with("  {number}  "))
@@ -62,7 +55,7 @@ fn is_shown_holding(session: Session, side: Str, number: Str) -> Bool {
 
 // A real refusal is said to whoever is moving. A rehearsed one has to name that side, and can only
 // say that a card has been used if it's missing from the hand that the screen really shows.
-fn as_rehearsed_refusal(line: Str, side: Str, start: Session) -> Text {
+fn as_rehearsed_refusal(line: Str, side: Str, start: Typist) -> Text {
   some([number]) =
     blanks(line, "You've already used card _.") else return line.replace(" you ", " {side} ")
 
@@ -71,11 +64,11 @@ fn as_rehearsed_refusal(line: Str, side: Str, start: Session) -> Text {
 }
 
 // Plays the moves between two people, and rewords what that prints.
-fn really_played(start: Session, moves: [Text]) -> List<Text> {
-  var session = copy start, lines = List<Text>(), is_over = false
+fn really_played(start: Typist, moves: [Text]) -> List<Text> {
+  var typist = copy start, lines = List<Text>(), is_over = false
   for move in moves {
     if is_over { return lines + ["", "The act would be over by then."] }
-    reply = reply_to(edit session, move)
+    reply = typist.reply_to(move)
     score = score_in(reply) else {
       reason = reply[..reply.size - 1].filter(line => line != "" and not line.contains("may pass"))
       return lines
@@ -93,18 +86,18 @@ fn really_played(start: Session, moves: [Text]) -> List<Text> {
 }
 
 test "a rehearsal tells what its moves really do" (seed: Int) {
-  var session = Session.new(seed, none), rng = random.new(seed)
-  while not session.is_finished() {
-    moves = draw_moves(session, edit rng)
-    expected = really_played(session, moves) + ["", "That was only a rehearsal."]
-    reply = reply_to(edit session, "try {moves.join(", ")}")
-    expect reply == expected + reply_to(edit session, "")
+  var typist = Typist.new(seed, none), rng = random.new(seed)
+  while not typist.session.is_finished() {
+    moves = draw_moves(typist, edit rng)
+    expected = really_played(typist, moves) + ["", "That was only a rehearsal."]
+    reply = typist.reply_to("try {moves.join(", ")}")
+    expect reply == expected + typist.reply_to("")
     expect reply.all(line => line.size < 80)
 
     // Both sides move in a rehearsal, so only the prompt after it can speak to "you".
     expect not reply[..reply.size - 1].any(line => line.lower_ascii().contains("you"))
-    if ends_the_act(reply_to(edit session, moves[0])) and not session.is_finished() {
-      session.respond("")
+    if ends_the_act(typist.reply_to(moves[0])) and not typist.session.is_finished() {
+      _ = typist.reply_to("")
     }
   }
 }
@@ -113,14 +106,14 @@ test "trying and hinting change nothing that's printed later, but for the count 
   seed: Int,
   computer: Level?,
 ) {
-  var plain = Session.new(seed, computer), coached = copy plain, rng = random.new(seed)
+  var plain = Typist.new(seed, computer), coached = copy plain, rng = random.new(seed)
   moves = all_moves()
   lines = moves + all_whys() + ["", "ways", "stage", "oops"]
-  while not plain.is_finished() {
-    if rng.below(8) == 0 { coached.respond("hint") }
-    coached.respond("try {List.filled_by(3, _ => moves[rng.below(moves.size)]).join(", ")}")
+  while not plain.session.is_finished() {
+    if rng.below(8) == 0 { _ = coached.reply_to("hint") }
+    _ = coached.reply_to("try {List.filled_by(3, _ => moves[rng.below(moves.size)]).join(", ")}")
     line = lines[rng.below(lines.size)]
-    expect reply_to(edit coached, line).filter(row => not row.starts_with("Turns with a hint:"))
-      == reply_to(edit plain, line)
+    expect coached.reply_to(line).filter(row => not row.starts_with("Turns with a hint:"))
+      == plain.reply_to(line)
   }
 }

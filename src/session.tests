@@ -3,7 +3,7 @@ import ./cards { Card }
 import ./helpers { sample_deal }
 import ./puppets { seat_count }
 import ./shortest { steps_in }
-import ./typing { all_moves, all_whys }
+import ./typing { Typist, all_moves, all_whys }
 
 // This seed deals Red:                    and Blue:
 //   1  My neighbors and I all lie           1  My own nose will grow
@@ -15,32 +15,20 @@ const sample_seed = 3
 // These moves leave Red ahead by 3 to 2, with only Fay undecided and one card in each hand.
 const opening: List<Text> = ["1 b", "4 b", "2 d", "2 a", "4 b", "3 d"]
 
-fn Session.reply_to(edit self, line: Str) -> List<Text> {
-  _ = @take_output()
-  @respond(line)
-  @take_output()
-}
-
-fn session_after(lines: [Text]) -> Session {
-  var session = Session.new(sample_seed, none)
-  for line in lines { session.respond(line) }
-  session
-}
-
 test "a move that breaks a rule is answered, and the turn stays" {
-  var session = session_after(["1 c", "burn 1"])
-  expect session.reply_to("1 b") == ["You've already used card 1.", "Your move, Red?"]
-  expect session.reply_to("2 a")
+  var typist = Typist.new(sample_seed, none).after(["1 c", "burn 1"])
+  expect typist.reply_to("1 b") == ["You've already used card 1.", "Your move, Red?"]
+  expect typist.reply_to("2 a")
     == ["That card speaks of a neighbor that this puppet doesn't have.", "Your move, Red?"]
-  expect session.reply_to("burn 2")
+  expect typist.reply_to("burn 2")
     == ["A puppet could still take card 2, so you can't burn it.", "Your move, Red?"]
-  expect session.reply_to("9 a") == ["The cards are numbered 1 to 4.", "Your move, Red?"]
-  expect session.reply_to("") == ["Your move, Red?"]
+  expect typist.reply_to("9 a") == ["The cards are numbered 1 to 4.", "Your move, Red?"]
+  expect typist.reply_to("") == ["Your move, Red?"]
 }
 
 test "a refusal shows the statements that conflict, and no others" {
-  var session = session_after(["3 f", "2 a"])
-  expect session.reply_to("2 b") == [
+  var typist = Typist.new(sample_seed, none).after(["3 f", "2 a"])
+  expect typist.reply_to("2 b") == [
     "",
     "Refused! No assignment of noses is consistent with:",
     `  Ada: "My right neighbor lies."`,
@@ -60,8 +48,8 @@ test "a refusal shows the statements that conflict, and no others" {
 }
 
 test "the paradox is refused, and its holder is told how to pass" {
-  var session = session_after(["3 f"])
-  expect session.reply_to("1 d") == [
+  var typist = Typist.new(sample_seed, none).after(["3 f"])
+  expect typist.reply_to("1 d") == [
     "",
     "Refused! No assignment of noses is consistent with:",
     `  Dot: "My own nose will grow."`,
@@ -74,44 +62,44 @@ test "the paradox is refused, and its holder is told how to pass" {
 }
 
 test "the interval waits for Enter, and then the players change sides" {
-  var session = session_after(opening + ["3 f"])
-  expect session.reply_to("3 a")
+  var typist = Typist.new(sample_seed, none).after(opening + ["3 f"])
+  expect typist.reply_to("3 a")
     == ["This act is over.", "That's the end of act 1. Press Enter to change sides."]
-  expect session.reply_to("").has("Red (Player Two) leads against Blue (Player One).")
+  expect typist.reply_to("").has("Red (Player Two) leads against Blue (Player One).")
 }
 
 test "a duel can end on a burned card, with a puppet undecided" {
-  var session = session_after(opening + ["3 f", ""] + opening)
-  expect session.reply_to("3 b").last()
+  var typist = Typist.new(sample_seed, none).after(opening + ["3 f", ""] + opening)
+  expect typist.reply_to("3 b").last()
     == "No puppet can take any of your cards, Blue. Which will you burn?"
-  reply = session.reply_to("burn 1")
+  reply = typist.reply_to("burn 1")
   expect reply.filter(line => not review_in(reply).has(line)).last_items(3) == [
     "This act: Red 3, Blue 2. In all: Player One 6, Player Two 5.",
     "The curtain falls, and the duel goes to Player One!",
     "To play this deal again, use --seed 3.",
   ]
-  expect session.is_finished()
+  expect typist.session.is_finished()
 }
 
 test "the same play on both sides is a draw" {
-  var session = session_after(opening + ["3 f", ""] + opening)
-  expect session.reply_to("3 f").has("The curtain falls on a draw.")
+  var typist = Typist.new(sample_seed, none).after(opening + ["3 f", ""] + opening)
+  expect typist.reply_to("3 f").has("The curtain falls on a draw.")
 }
 
 test "a move is followed by the reasons for the noses that it forced" {
-  var session = session_after(["1 b"])
-  expect session.reply_to("2 a").first_items(4) == [
+  var typist = Typist.new(sample_seed, none).after(["1 b"])
+  expect typist.reply_to("2 a").first_items(4) == [
     "",
     `Blue gives Ada "My right neighbor lies."`,
     "Now we know that Ada is honest:",
     `  - Bo lies, so Ada's "My right neighbor lies" is true. So Ada is honest.`,
   ]
-  expect session.reply_to("2 f")[2] == "No new nose is forced."
+  expect typist.reply_to("2 f")[2] == "No new nose is forced."
 }
 
 test "why goes back through earlier turns, and leaves out other noses" {
-  var session = session_after(opening)
-  expect session.reply_to("why ada") == [
+  var typist = Typist.new(sample_seed, none).after(opening)
+  expect typist.reply_to("why ada") == [
     "Here's why Ada is honest:",
     `  - Suppose Bo is honest.`,
     `      - Bo is honest, so "My neighbors and I all lie" has to be true. But Bo's`,
@@ -123,14 +111,14 @@ test "why goes back through earlier turns, and leaves out other noses" {
 }
 
 test "an undecided puppet is shown both ways" {
-  var session = session_after(opening)
-  expect session.reply_to("why fay") == [
+  var typist = Typist.new(sample_seed, none).after(opening)
+  expect typist.reply_to("why fay") == [
     "Fay is undecided, since both of these are consistent:",
     "  - Ada, Cy, Dot and Fay are honest, while Bo and Eli lie.",
     "  - Ada, Cy and Dot are honest, while Bo, Eli and Fay lie.",
     "Your move, Red?",
   ]
-  expect session.reply_to("ways") == [
+  expect typist.reply_to("ways") == [
     "2 consistent assignments, from Ada to Fay (H is honest, L is lying):",
     "  HLHHLH   HLHHLL",
     "Your move, Red?",
@@ -142,7 +130,7 @@ test "in any duel, the noses that were explained are the ones that are forced" (
   seed: Int,
   is_solo: Bool,
 ) {
-  var session = Session.new(seed, if is_solo { :easy } else { none })
+  var typist = Typist.new(seed, if is_solo { :easy } else { none })
   var rng = random.new(seed), lines = all_moves() + all_whys() + ["next", "ways", "hint", "oops"]
 
   // Each pass has a move that's allowed: sixteen turns at most, four that are undone, and the
@@ -150,30 +138,33 @@ test "in any duel, the noses that were explained are the ones that are forced" (
   for _ in 0..21 {
     rng.shuffle(edit lines)
     for line in lines {
-      if session.is_finished() { break }
-      expect session.reply_to(line).all(row => row.size < 80)
-      if is_solo and not session.duel.act.is_over() {
-        expect session.duel.player_of(session.duel.act.turn()) == :one
+      if typist.session.is_finished() { break }
+      expect typist.reply_to(line).all(row => row.size < 80)
+      if is_solo and not typist.session.duel.act.is_over() {
+        expect typist.session.duel.player_of(typist.session.duel.act.turn()) == :one
       }
 
-      explained = session.argument.flat_map(step => step.found())
+      explained = typist.session.argument.flat_map(step => step.found())
       for seat in 0..seat_count {
         expect explained.first_where(fact => fact.seat == seat)?.nose
-          == session.duel.act.stage.verdict(seat)
+          == typist.session.duel.act.stage.verdict(seat)
       }
     }
   }
 
-  expect session.is_finished()
+  expect typist.session.is_finished()
+}
+
+// What's printed before anything is typed, and the reply to `help`.
+fn screens_with_rules(seed: Int) -> List<List<Text>> {
+  [Session.new(seed, none).take_output(), Typist.new(seed, none).reply_to("help")]
 }
 
 test "the opening screen and the help both say that the ends of the row don't meet" {
   rule = "The ends of the row don't meet, so Ada can't take a card that speaks of her left, "
     + "nor Fay one that speaks of her right."
-  var session = Session.new(27, none)
-  expect session.take_output().join(" ").contains(rule)
-  expect session.reply_to("help").join(" ").contains(rule)
-  expect session.reply_to("1 a")
+  for printed in screens_with_rules(27) { expect printed.join(" ").contains(rule) }
+  expect Typist.new(27, none).reply_to("1 a")
     == ["That card speaks of a neighbor that this puppet doesn't have.", "Your move, Red?"]
 }
 
@@ -191,38 +182,32 @@ test "a card is only refused for a reason that the rules on the screen give" {
   card = each(Card.all)
   deal = Deal { ..sample_deal, red: [card; 4] }
   for seat in 0..seat_count {
-    var session = Session.new(sample_seed, none)
-    opening_screen = session.take_output().join(" ")
-    help = session.reply_to("help").join(" ")
     session = Session { seed: sample_seed, computer: none, duel: Duel.new(deal) }
-    reply = session.reply_to("1 {name_of(seat)}")
+    var typist = Typist { session }
+    reply = typist.reply_to("1 {name_of(seat)}")
     is_taken = reply[1].starts_with("Red gives")
     is_contradiction = reply[1].starts_with("Refused! No assignment")
-    for printed in [opening_screen, help] {
+    for printed in screens_with_rules(sample_seed).map(lines => lines.join(" ")) {
       expect printed.contains("a contradiction is refused")
       expect is_forbidden_by(printed, seat, card) == not (is_taken or is_contradiction)
     }
   }
 }
 
-// The reply to the last of these lines, in a duel between two people.
-fn last_reply(seed: Int, lines: [Text]) -> List<Text> {
-  var session = Session.new(seed, none), reply = List<Text>()
-  for line in lines { reply = session.reply_to(line) }
-  reply
-}
-
 test "a refusal shows the smallest conflict, even if a larger one is more recent" {
-  expect last_reply(445, ["3 e", "3 a", "4 e", "1 c", "2 b", "2 e", "1 d", "4 d"])[1..5] == [
-    "Refused! No assignment of noses is consistent with:",
-    `  Eli: "My left neighbor is honest."`,
-    `  Dot: "My right neighbor lies."`,
-    "Here's why:",
-  ]
+  expect Typist.new(445, none)
+      .after(["3 e", "3 a", "4 e", "1 c", "2 b", "2 e", "1 d"])
+      .reply_to("4 d")[1..5]
+    == [
+      "Refused! No assignment of noses is consistent with:",
+      `  Eli: "My left neighbor is honest."`,
+      `  Dot: "My right neighbor lies."`,
+      "Here's why:",
+    ]
 }
 
 test "of two conflicts that are equally small, a refusal shows the more recent" {
-  expect last_reply(129, ["3 a", "4 f", "1 c", "1 a", "2 b", "2 b"])[1..6] == [
+  expect Typist.new(129, none).after(["3 a", "4 f", "1 c", "1 a", "2 b"]).reply_to("2 b")[1..6] == [
     "Refused! No assignment of noses is consistent with:",
     `  Ada: "Everyone to my right lies."`,
     `  Ada: "At least four of us are honest."`,
@@ -239,13 +224,14 @@ test "two true counting cards clash in one step, after a move and in why" {
     `        least four lie. No number of liars fits.`,
     `  - That's impossible, so Ada lies.`,
   ]
-  expect last_reply(27, ["2 a", "1 a"])[2..9] == ["Now we know that Ada lies:"] + argument + [""]
-  expect last_reply(27, ["2 a", "1 a", "why Ada"])
+  expect Typist.new(27, none).after(["2 a"]).reply_to("1 a")[2..9]
+    == ["Now we know that Ada lies:"] + argument + [""]
+  expect Typist.new(27, none).after(["2 a", "1 a"]).reply_to("why Ada")
     == ["Here's why Ada lies:"] + argument + ["Your move, Red?"]
 }
 
 test "a refusal counts three cards together" {
-  expect last_reply(27, ["2 a", "1 a", "3 a"]) == [
+  expect Typist.new(27, none).after(["2 a", "1 a"]).reply_to("3 a") == [
     "",
     "Refused! No assignment of noses is consistent with:",
     `  Ada: "At least four of us are honest."`,
@@ -266,7 +252,7 @@ test "a refusal counts three cards together" {
 }
 
 test "a count decides all the remaining noses at once" {
-  expect last_reply(27, ["3 a", "1 a", "4 c", "4 e"])[2..11] == [
+  expect Typist.new(27, none).after(["3 a", "1 a", "4 c"]).reply_to("4 e")[2..11] == [
     "Now we know that Cy, Dot and Fay are honest, while Eli lies:",
     `  - Suppose Eli is honest.`,
     `      - Eli is honest, so "My neighbors and I all lie" has to be true. But`,
@@ -280,7 +266,7 @@ test "a count decides all the remaining noses at once" {
 }
 
 test "a count can use the cards of two speakers" {
-  expect last_reply(27, ["2 a", "1 b", "4 b"])[2..11] == [
+  expect Typist.new(27, none).after(["2 a", "1 b"]).reply_to("4 b")[2..11] == [
     "Now we know that Ada is honest and Bo lies:",
     `  - If Bo is honest, "My nose matches my left neighbor's" is true, and if not,`,
     `    it's false. Either way, Ada is honest.`,
@@ -293,16 +279,10 @@ test "a count can use the cards of two speakers" {
   ]
 }
 
-fn Session.after(take self, lines: [Text]) -> Session {
-  for line in lines { @respond(line) }
-  _ = @take_output()
-  self
-}
-
 test "a rehearsal says what each move would do, and leaves the game as it was" {
-  var session = Session.new(12, each(none, some(Level.normal))).after([])
-  before = copy session
-  expect session.reply_to("try 3 Cy, give 2 to b") == [
+  var typist = Typist.new(12, each(none, some(Level.normal)))
+  before = copy typist
+  expect typist.reply_to("try 3 Cy, give 2 to b") == [
     "",
     `Red would give Cy "My nose matches my left neighbor's."`,
     "Then Bo would be honest:",
@@ -319,9 +299,9 @@ test "a rehearsal says what each move would do, and leaves the game as it was" {
     "That was only a rehearsal.",
     "Your move, Red?",
   ]
-  expect session == before and session.duel.act.hand(:red).size == 4
-  expect session.reply_to("ways")[0].starts_with("64 consistent assignments")
-  expect session.reply_to("why Bo")[0].starts_with("Bo is undecided")
+  expect typist == before and typist.session.duel.act.hand(:red).size == 4
+  expect typist.reply_to("ways")[0].starts_with("64 consistent assignments")
+  expect typist.reply_to("why Bo")[0].starts_with("Bo is undecided")
 }
 
 // The lines that aren't blank or part of an argument or a list.
@@ -330,8 +310,8 @@ fn headlines(reply: [Text]) -> List<Text> {
 }
 
 test "a rehearsal stops at a conflict, which counts its statements as played" {
-  var session = Session.new(27, none).after(["2 a"])
-  reply = session.reply_to("try 1 a, 3 a, 2 b")
+  var typist = Typist.new(27, none).after(["2 a"])
+  reply = typist.reply_to("try 1 a, 3 a, 2 b")
   expect headlines(reply) == [
     `Blue would give Ada "At least four of us lie."`,
     "Then Ada would lie:",
@@ -346,48 +326,49 @@ test "a rehearsal stops at a conflict, which counts its statements as played" {
     `  Ada: "At least four of us lie."`,
     `  Ada: "Exactly three of us lie."`,
   ]
-  expect session.duel.act.stage.statements.size == 1
+  expect typist.session.duel.act.stage.statements.size == 1
 }
 
 test "a try that isn't all moves gets advice, and rehearses nothing" {
-  expect last_reply(12, [each("try", "try 3 Cy,", "try why Cy")])
+  expect Typist.new(12, none).reply_to(each("try", "try 3 Cy,", "try why Cy"))
     == [`List the moves to rehearse, as in "try 3 Cy, 2 Bo".`, "Your move, Red?"]
-  expect last_reply(12, ["try 3 Cy, 9 Bo"]) == ["The cards are numbered 1 to 4.", "Your move, Red?"]
+  expect Typist.new(12, none).reply_to("try 3 Cy, 9 Bo")
+    == ["The cards are numbered 1 to 4.", "Your move, Red?"]
 }
 
 test "a rehearsed move is refused for its usual reason, or because the act would be over" {
   ending: List<Text> = ["That was only a rehearsal.", "Your move, Red?"]
-  expect headlines(last_reply(12, ["try burn 1"]))
+  expect headlines(Typist.new(12, none).reply_to("try burn 1"))
     == ["A puppet could still take card 1, so Red can't burn it."] + ending
-  expect headlines(last_reply(12, ["try 3 Cy, 2 Bo, 3 Bo"]))[5..]
+  expect headlines(Typist.new(12, none).reply_to("try 3 Cy, 2 Bo, 3 Bo"))[5..]
     == ["That would make it Red 2, Blue 3.", "Red would already have used card 3."] + ending
-  expect headlines(last_reply(12, ["try 3 Cy, 2 Bo, 1 Ada, 1 Bo"]))[8..]
+  expect headlines(Typist.new(12, none).reply_to("try 3 Cy, 2 Bo, 1 Ada, 1 Bo"))[8..]
     == ["That would make it Red 3, Blue 3.", "The act would be over by then."] + ending
 }
 
 test "a rehearsal's refusals name the side whose turn it would be, and a real move's say you" {
-  var session = Session.new(12, :normal).after(["1 Ada"])  // The computer replies with its card 4.
+  var typist = Typist.new(12, :normal).after(["1 Ada"])  // The computer replies with its card 4.
   ending: List<Text> = ["That was only a rehearsal.", "Your move, Red?"]
-  expect headlines(session.reply_to("try 2 Bo, 4 Eli")).last_items(3)
+  expect headlines(typist.reply_to("try 2 Bo, 4 Eli")).last_items(3)
     == ["Blue has already used card 4."] + ending
-  expect headlines(session.reply_to("try 2 Bo, 1 Eli, 2 Fay")).last_items(3)
+  expect headlines(typist.reply_to("try 2 Bo, 1 Eli, 2 Fay")).last_items(3)
     == ["Red would already have used card 2."] + ending
-  expect headlines(session.reply_to("try 1 Bo")) == ["Red has already used card 1."] + ending
-  expect headlines(session.reply_to("try 2 Bo, burn 1")).last_items(3)
+  expect headlines(typist.reply_to("try 1 Bo")) == ["Red has already used card 1."] + ending
+  expect headlines(typist.reply_to("try 2 Bo, burn 1")).last_items(3)
     == ["A puppet could still take card 1, so Blue can't burn it."] + ending
-  expect session.reply_to("1 Bo") == ["You've already used card 1.", "Your move, Red?"]
-  expect session.reply_to("burn 2")
+  expect typist.reply_to("1 Bo") == ["You've already used card 1.", "Your move, Red?"]
+  expect typist.reply_to("burn 2")
     == ["A puppet could still take card 2, so you can't burn it.", "Your move, Red?"]
 }
 
 test "a rehearsal can burn a card, but doesn't advise it" {
-  expect headlines(last_reply(sample_seed, ["3 f", "try 1 d"])) == [
+  expect headlines(Typist.new(sample_seed, none).after(["3 f"]).reply_to("try 1 d")) == [
     "Refused! No assignment of noses is consistent with:",
     "Here's why:",
     "That was only a rehearsal.",
     "Your move, Blue?",
   ]
-  expect last_reply(sample_seed, ["3 f", "try burn 1"])[1..4] == [
+  expect Typist.new(sample_seed, none).after(["3 f"]).reply_to("try burn 1")[1..4] == [
     `Blue would burn "My own nose will grow."`,
     "No new nose would be forced.",
     "That would make it Red 0, Blue 0.",
@@ -395,20 +376,19 @@ test "a rehearsal can burn a card, but doesn't advise it" {
 }
 
 test "there's nothing to rehearse at the interval" {
-  expect last_reply(sample_seed, opening + ["3 f", "try 3 a"])
+  expect Typist.new(sample_seed, none).after(opening + ["3 f"]).reply_to("try 3 a")
     == ["This act is over.", "That's the end of act 1. Press Enter to change sides."]
 }
 
 test "a rehearsal of the duel's last move doesn't end it" {
-  var session = session_after(opening + ["3 f", ""] + opening)
-  expect session.reply_to("try 3 f").last_items(2)
+  var typist = Typist.new(sample_seed, none).after(opening + ["3 f", ""] + opening)
+  expect typist.reply_to("try 3 f").last_items(2)
     == ["That was only a rehearsal.", "Your move, Red?"]
-  expect not session.is_finished()
+  expect not typist.session.is_finished()
 }
 
 test "the opening screen and the help both list try, hint and oops" {
-  var session = Session.new(12, none)
-  for printed in [session.take_output(), session.reply_to("help")] {
+  for printed in screens_with_rules(12) {
     expect printed.any(line => line.starts_with("  try "))
     expect printed.any(line => line.starts_with("  hint "))
     expect printed.any(line => line.starts_with("  oops "))
@@ -418,21 +398,21 @@ test "the opening screen and the help both list try, hint and oops" {
 
 test "a hint is the same at every level, and its moves are ready to type" {
   computer = each(none, some(Level.easy), some(:normal), some(:hard), some(:perfect))
-  var session = Session.new(12, computer)
-  hint = session.reply_to("hint")
+  var typist = Typist.new(12, computer)
+  hint = typist.reply_to("hint")
   expect hint == [
     "Best for Red: 2 Bo. With best play, Red ends this act 2 ahead.",
     "  try 2 Bo, 1 Dot, 1 Fay, 2 Ada, 3 Fay, burn 3, 4 Cy",
     "Your move, Red?",
   ]
-  rehearsal = headlines(session.reply_to(hint[1]))
+  rehearsal = headlines(typist.reply_to(hint[1]))
   expect rehearsal.count(line => line.starts_with("That would make it")) == 7
   expect rehearsal.last_items(3)
     == ["That would make it Red 4, Blue 2.", "That was only a rehearsal.", "Your move, Red?"]
 }
 
 test "a hint says so when even best play ends behind" {
-  expect last_reply(27, ["hint"]) == [
+  expect Typist.new(27, none).reply_to("hint") == [
     "Best for Red: 1 Bo. With best play, Red ends this act 2 behind.",
     "  try 1 Bo, 4 Cy, 2 Ada, 1 Ada, 3 Bo, 2 Ada, 4 Fay, 3 Bo",
     "Your move, Red?",
@@ -440,20 +420,20 @@ test "a hint says so when even best play ends behind" {
 }
 
 test "there's no hint at the interval, and one in act 2 says who would win" {
-  var session = Session.new(12, :normal).after(["3 Fay"])
+  var typist = Typist.new(12, :normal).after(["3 Fay"])
   for _ in 0..2 {
-    expect session.reply_to("hint") == [
+    expect typist.reply_to("hint") == [
       "Best for Red: 1 Bo. With best play, Red ends this act level.",
       "  try 1 Bo, 1 Dot, 2 Bo",
       "Your move, Red?",
     ]
   }
 
-  session = session.after(["1 Bo", "2 Bo"])
-  expect session.reply_to("hint")
+  typist = typist.after(["1 Bo", "2 Bo"])
+  expect typist.reply_to("hint")
     == ["This act is over.", "That's the end of act 1. Press Enter to change sides."]
-  session.respond("")
-  expect session.reply_to("hint") == [
+  _ = typist.reply_to("")
+  expect typist.reply_to("hint") == [
     "Best for Blue: 1 Bo. With best play, Blue ends this act 2 behind.",
     "  try 1 Bo, 1 Dot, 2 Cy, 2 Eli, burn 3, 4 Eli",
     "Then the duel goes to the computer.",
@@ -465,7 +445,7 @@ test "there's no hint at the interval, and one in act 2 says who would win" {
 const almost_drawn: List<Text> = ["4 Eli", "1 Eli", "3 Dot", "3 Ada", "", "2 Bo", "1 Cy", "4 Ada"]
 
 test "a hint counts in the first act's points" {
-  expect last_reply(30, almost_drawn + ["hint"]) == [
+  expect Typist.new(30, none).after(almost_drawn).reply_to("hint") == [
     "Best for Blue: 3 Eli. With best play, Blue ends this act 2 ahead.",
     "  try 3 Eli",
     "Then the duel is a draw.",
@@ -480,10 +460,10 @@ fn review_in(reply: [Text]) -> List<Text> {
 }
 
 test "the review lists each move that gave something away, and the best one" {
-  var session = Session.new(12, :normal)
+  var typist = Typist.new(12, :normal)
     .after(["3 Fay", "hint", "hint", "1 Bo", "2 Bo", "hint", ""])
     .after(["hint", "2 Cy", "4 Cy", "burn 3"])
-  reply = session.reply_to("1 Eli")
+  reply = typist.reply_to("1 Eli")
   expect reply.any(line => line.ends_with("In all: you 4, the computer 8."))
   expect review_in(reply) == [
     "Where the duel turned:",
@@ -499,9 +479,9 @@ test "the review lists each move that gave something away, and the best one" {
 }
 
 test "a move that's as good as the hint's gives nothing away" {
-  var session = Session.new(27, :normal).after(["4 Bo", "1 Bo", "", "4 Cy"])
-  var quitter = copy session
-  expect session.reply_to("3 Cy").last_items(5) == [
+  var typist = Typist.new(27, :normal).after(["4 Bo", "1 Bo", "", "4 Cy"])
+  var quitter = copy typist
+  expect typist.reply_to("3 Cy").last_items(5) == [
     "This act: Red 2, Blue 4. In all: you 6, the computer 6.",
     "Nobody gave anything away.",
     "Given away: you 0, the computer 0.",
@@ -513,7 +493,7 @@ test "a move that's as good as the hint's gives nothing away" {
 }
 
 test "the review follows two players through the change of sides" {
-  expect review_in(last_reply(30, almost_drawn + ["hint", "3 Eli"])) == [
+  expect review_in(Typist.new(30, none).after(almost_drawn + ["hint"]).reply_to("3 Eli")) == [
     "Where the duel turned:",
     "  Act 1, turn 2: Player Two gave away 1.",
     `    Blue gave Eli "My neighbors and I all lie."`,
@@ -532,81 +512,82 @@ test "the review follows two players through the change of sides" {
 test "a hint counts once in a turn, whatever else is typed, and again on that turn of act 2" {
   asked_twice: List<Text> = ["hint", "2 a", "try 1 b", "hint"]
   first_act = asked_twice + opening + ["3 f"]
-  second_act = ["hint"] + opening[..1] + ["hint"] + opening[1..] + ["3 f"]
-  expect review_in(last_reply(sample_seed, first_act + [""] + second_act)).last()
-    == "Turns with a hint: Player One 2, Player Two 1."
+  second_act = ["hint"] + opening[..1] + ["hint"] + opening[1..]
+  expect review_in(
+    Typist.new(sample_seed, none).after(first_act + [""] + second_act).reply_to("3 f")
+  ).last() == "Turns with a hint: Player One 2, Player Two 1."
 }
 
 test "oops puts a card back, and the turn is played again" {
-  var session = Session.new(12, none)
-  start = session.reply_to("stage")
-  session.respond("2 Cy")
-  expect session.reply_to("oops") == [`Red picks up "My left neighbor lies."`] + start
+  var typist = Typist.new(12, none)
+  start = typist.reply_to("stage")
+  _ = typist.reply_to("2 Cy")
+  expect typist.reply_to("oops") == [`Red picks up "My left neighbor lies."`] + start
   expect start.has("  2  My left neighbor lies.") and start.last() == "Your move, Red?"
-  expect session.reply_to("ways")[0].starts_with("64 consistent assignments")
-  expect session.reply_to("2 Bo")[1] == `Red gives Bo "My left neighbor lies."`
+  expect typist.reply_to("ways")[0].starts_with("64 consistent assignments")
+  expect typist.reply_to("2 Bo")[1] == `Red gives Bo "My left neighbor lies."`
 }
 
 test "oops puts back the computer's reply too, and it replies the same way again" {
-  var session = Session.new(12, :normal)
-  start = session.reply_to("stage")
-  played = session.reply_to("1 Ada")
+  var typist = Typist.new(12, :normal)
+  start = typist.reply_to("stage")
+  played = typist.reply_to("1 Ada")
   expect played.has(`Blue gives Cy "Both my neighbors are honest."`)
-  expect session.reply_to("oops")
+  expect typist.reply_to("oops")
     == [`Blue picks up "Both my neighbors are honest."`, `Red picks up "At least four of us lie."`]
       + start
-  expect session.reply_to("1 Ada") == played
+  expect typist.reply_to("1 Ada") == played
 }
 
 test "oops needs a move since the last one, and goes back no further" {
-  var session = Session.new(12, none)
-  expect session.reply_to("oops") == ["There's no move to undo.", "Your move, Red?"]
-  session.respond("2 Bo")
-  position = session.reply_to("stage")
-  session.respond("1 Cy")
-  expect session.reply_to("oops")
+  var typist = Typist.new(12, none)
+  expect typist.reply_to("oops") == ["There's no move to undo.", "Your move, Red?"]
+  _ = typist.reply_to("2 Bo")
+  position = typist.reply_to("stage")
+  _ = typist.reply_to("1 Cy")
+  expect typist.reply_to("oops")
     == [`Blue picks up "At least one of my neighbors lies."`] + position
-  expect session.reply_to("oops") == ["There's no move to undo.", "Your move, Blue?"]
-  expect session.reply_to("stage") == position and position.has(`  Bo:  "My left neighbor lies."`)
+  expect typist.reply_to("oops") == ["There's no move to undo.", "Your move, Blue?"]
+  expect typist.reply_to("stage") == position and position.has(`  Bo:  "My left neighbor lies."`)
 }
 
 test "each person has one oops in an act, which is charged to the one who moved" {
-  var session = Session.new(12, none).after(["2 Cy", "oops", "2 Bo"])
+  var typist = Typist.new(12, none).after(["2 Cy", "oops", "2 Bo"])
   for _ in 0..2 {
-    expect session.reply_to("oops")
+    expect typist.reply_to("oops")
       == ["Red has already undone a move in this act.", "Your move, Blue?"]
   }
 
-  session.respond("1 Cy")
-  expect session.reply_to("OOPS")[0] == `Blue picks up "At least one of my neighbors lies."`
-  session.respond("1 Cy")
-  expect session.reply_to("oops")
+  _ = typist.reply_to("1 Cy")
+  expect typist.reply_to("OOPS")[0] == `Blue picks up "At least one of my neighbors lies."`
+  _ = typist.reply_to("1 Cy")
+  expect typist.reply_to("oops")
     == ["Blue has already undone a move in this act.", "Your move, Red?"]
 }
 
 test "oops undoes a burn, whatever was asked or refused since" {
-  var session = Session.new(12, none).after(["3 Fay"])
-  position = session.reply_to("stage")
-  session = session.after(["burn 3", "why Eli", "try 1 Bo"])
-  expect session.reply_to("2 Ada")[0].starts_with("That card speaks of a neighbor")
-  expect session.reply_to("oops") == [`Blue picks up "My own nose will grow."`] + position
-  expect session.duel.act.hand(:blue).size == 4 and position.last() == "Your move, Blue?"
+  var typist = Typist.new(12, none).after(["3 Fay"])
+  position = typist.reply_to("stage")
+  typist = typist.after(["burn 3", "why Eli", "try 1 Bo"])
+  expect typist.reply_to("2 Ada")[0].starts_with("That card speaks of a neighbor")
+  expect typist.reply_to("oops") == [`Blue picks up "My own nose will grow."`] + position
+  expect typist.session.duel.act.hand(:blue).size == 4 and position.last() == "Your move, Blue?"
   expect position.has(`  Fay: "My nose matches my left neighbor's."`)
-  expect session.reply_to("why Eli")[0] == "Here's why Eli is honest:"
+  expect typist.reply_to("why Eli")[0] == "Here's why Eli is honest:"
 }
 
 test "oops doesn't reach into a finished act, and a turn that's played again has one hint" {
-  var session = Session.new(12, :normal)
-  hint = session.reply_to("hint")
-  session = session.after(["1 Ada", "oops"])
-  expect session.reply_to("hint") == hint
-  session = session.after(["3 Fay", "1 Bo", "2 Bo"])
-  expect session.reply_to("oops")
+  var typist = Typist.new(12, :normal)
+  hint = typist.reply_to("hint")
+  typist = typist.after(["1 Ada", "oops"])
+  expect typist.reply_to("hint") == hint
+  typist = typist.after(["3 Fay", "1 Bo", "2 Bo"])
+  expect typist.reply_to("oops")
     == ["This act is over.", "That's the end of act 1. Press Enter to change sides."]
-  session.respond("")
-  expect session.reply_to("oops") == ["There's no move to undo.", "Your move, Blue?"]
-  session = session.after(["2 Cy", "4 Cy", "burn 3"])
-  expect review_in(session.reply_to("1 Eli")) == [
+  _ = typist.reply_to("")
+  expect typist.reply_to("oops") == ["There's no move to undo.", "Your move, Blue?"]
+  typist = typist.after(["2 Cy", "4 Cy", "burn 3"])
+  expect review_in(typist.reply_to("1 Eli")) == [
     "Where the duel turned:",
     "  Act 1, turn 1: you gave away 2.",
     `    Red gave Fay "My nose matches my left neighbor's."`,
@@ -620,15 +601,15 @@ test "oops doesn't reach into a finished act, and a turn that's played again has
 }
 
 test "each act brings a new oops, and the review leaves out what was undone" {
-  var session = Session.new(30, none)
+  var typist = Typist.new(30, none)
   for lines in [almost_drawn[..5], almost_drawn[5..]] {
-    session.respond("1 Ada")
-    expect session.reply_to("oops")[0] == `Red picks up "Exactly three of us lie."`
-    session = session.after(lines)
+    _ = typist.reply_to("1 Ada")
+    expect typist.reply_to("oops")[0] == `Red picks up "Exactly three of us lie."`
+    typist = typist.after(lines)
   }
 
-  reply = session.reply_to("3 Eli")
-  expect reply == last_reply(30, almost_drawn + ["3 Eli"])
+  reply = typist.reply_to("3 Eli")
+  expect reply == Typist.new(30, none).after(almost_drawn).reply_to("3 Eli")
   expect reply.any(line => line.ends_with("In all: Player One 6, Player Two 6."))
   expect review_in(reply).filter(line => not line.starts_with("    ")) == [
     "Where the duel turned:",
@@ -642,31 +623,33 @@ test "each act brings a new oops, and the review leaves out what was undone" {
 const point_stays = "That move led to a point, and a point is never taken back."
 
 test "oops never takes back a point, and isn't spent by trying" {
-  var session = Session.new(12, none).after(["3 Fay"])
-  before = copy session
-  expect session.reply_to("oops") == [point_stays, "Your move, Blue?"]
-  expect session == before
-  session = session.after(["burn 3", "1 Ada"])
-  expect session.reply_to("oops")[0] == `Red picks up "At least four of us lie."`
+  var typist = Typist.new(12, none).after(["3 Fay"])
+  before = copy typist
+  expect typist.reply_to("oops") == [point_stays, "Your move, Blue?"]
+  expect typist == before
+  typist = typist.after(["burn 3", "1 Ada"])
+  expect typist.reply_to("oops")[0] == `Red picks up "At least four of us lie."`
 }
 
 test "a spent oops is the reason that's given, even if the move scored" {
-  expect last_reply(12, ["2 Cy", "oops", "3 Fay", "oops"])
+  expect Typist.new(12, none).after(["2 Cy", "oops", "3 Fay"]).reply_to("oops")
     == ["Red has already undone a move in this act.", "Your move, Blue?"]
 }
 
 test "a point from the computer's reply stays too, whoever won it" {
-  var session = Session.new(12, :normal).after([each("2 Cy", "1 Bo")])
-  before = copy session
-  expect session.reply_to("oops") == [point_stays, "Your move, Red?"]
-  expect session == before
+  var typist = Typist.new(12, :normal).after([each("2 Cy", "1 Bo")])
+  before = copy typist
+  expect typist.reply_to("oops") == [point_stays, "Your move, Red?"]
+  expect typist == before
 }
 
 test "a hint on a turn that's then undone still counts, and only once if that turn comes again" {
   first_turns: List<Text> = ["2 Cy", "hint", "oops", "2 Bo", each("stage", "hint")]
-  var session = Session.new(12, none).after(first_turns), reply = List<Text>()
-  while not session.is_finished() {
-    reply = session.reply_to(if session.duel.act.is_over() { "" } else { first_legal(session) })
+  var typist = Typist.new(12, none).after(first_turns), reply = List<Text>()
+  while not typist.session.is_finished() {
+    reply = typist.reply_to(
+      if typist.session.duel.act.is_over() { "" } else { first_legal(typist.session) }
+    )
   }
 
   expect review_in(reply).last() == "Turns with a hint: Player One 0, Player Two 1."
@@ -683,13 +666,13 @@ test "moves that are undone, and an oops that's refused, change nothing that's p
   seed: Int,
   computer: Level?,
 ) {
-  var plain = Session.new(seed, computer), clumsy = copy plain, rng = random.new(seed)
+  var plain = Typist.new(seed, computer), clumsy = copy plain, rng = random.new(seed)
   moves = all_moves()
   lines = moves + all_whys() + ["", "ways", "stage", "hint"]
-  while not plain.is_finished() {
+  while not plain.session.is_finished() {
     // A mistyped move is only kept in this duel if it was made and then undone.
     var trial = clumsy.after([moves[rng.below(moves.size)]])
-    if trial.duel != clumsy.duel and not trial.is_finished() {
+    if trial.session.duel != clumsy.session.duel and not trial.session.is_finished() {
       before = copy trial
       if trial.reply_to("oops")[0].contains("picks up") {
         clumsy = trial
@@ -707,46 +690,47 @@ test "moves that are undone, and an oops that's refused, change nothing that's p
 const roundabout: List<Text> = ["3 Ada", "3 Bo", "4 Bo", "1 Fay", "2 Eli", "4 Eli"]
 
 test "why takes the shortest way, even by a card that came after the nose was found" {
-  var session = Session.new(-229, none).after(roundabout + ["1 Bo"])
-  expect session.reply_to("why Ada") == [
+  var typist = Typist.new(-229, none).after(roundabout + ["1 Bo"])
+  expect typist.reply_to("why Ada") == [
     "Here's why Ada is honest:",
     `  - If Bo is honest, "My nose matches my left neighbor's" is true, and if not,`,
     `    it's false. Either way, Ada is honest.`,
     "No puppet can take any of your cards, Blue. Which will you burn?",
   ]
-  expect steps_in(session.reply_to("why Bo")).size == 2
-  expect steps_in(session.reply_to("why Cy")).size == 3
-  expect steps_in(session.reply_to("why Dot")).size == 7
+  expect steps_in(typist.reply_to("why Bo")).size == 2
+  expect steps_in(typist.reply_to("why Cy")).size == 3
+  expect steps_in(typist.reply_to("why Dot")).size == 7
 }
 
 test "why doesn't take a shorter way by a card that was picked up" {
-  reply = last_reply(-229, roundabout + ["1 Bo", "why Ada", "oops", "why Ada"])
+  reply = Typist.new(-229, none).after(roundabout + ["1 Bo", "why Ada", "oops"]).reply_to("why Ada")
   expect steps_in(reply).size == 20 and not reply.join(" ").contains("My nose matches")
-  expect reply == last_reply(-229, roundabout + ["why Ada"])
+  expect reply == Typist.new(-229, none).after(roundabout).reply_to("why Ada")
 }
 
 test "a move's explanation passes over an easy step that leads the long way round" {
-  reply = last_reply(1865, ["1 Fay", "1 Ada", "4 Eli"])
+  reply = Typist.new(1865, none).after(["1 Fay", "1 Ada"]).reply_to("4 Eli")
   expect reply[2] == "Now we know that Eli is honest, while Bo, Cy, Dot and Fay lie:"
   steps = steps_in(reply)
   expect steps.size == 5
   expect steps[0] == "  - Suppose Eli lies."
   expect steps[3] == "  - That's impossible, so Eli is honest."
   expect steps[4].contains(`"At least four of us lie"`)
-  expect steps_in(last_reply(1865, ["try 1 Fay, 1 Ada, 4 Eli"])).last_items(5) == steps
+  expect steps_in(Typist.new(1865, none).reply_to("try 1 Fay, 1 Ada, 4 Eli")).last_items(5) == steps
 }
 
 test "an explanation that's long even at its shortest is printed whole" {
-  var session = Session.new(524, none).after(["1 Dot", "3 Dot", "2 Fay"])
-  reply = session.reply_to("2 Bo")
+  var typist = Typist.new(524, none).after(["1 Dot", "3 Dot", "2 Fay"])
+  reply = typist.reply_to("2 Bo")
   expect reply[2] == "Now we know that Ada, Bo, Cy and Fay lie:"
   expect steps_in(reply).size == 32
-  expect steps_in(session.reply_to("why Cy")).size == 18
-  expect steps_in(session.reply_to("why Fay")).size == 14
+  expect steps_in(typist.reply_to("why Cy")).size == 18
+  expect steps_in(typist.reply_to("why Fay")).size == 14
 }
 
 test "a refusal is only argued from the statements that it shows, however long that takes" {
-  reply = last_reply(2000989, ["4 Dot", "1 Eli", "1 Ada", "3 Bo", "3 Cy", "4 Cy"])
+  reply =
+    Typist.new(2000989, none).after(["4 Dot", "1 Eli", "1 Ada", "3 Bo", "3 Cy"]).reply_to("4 Cy")
   expect reply[1..7] == [
     "Refused! No assignment of noses is consistent with:",
     `  Eli: "Exactly one of my neighbors lies."`,
@@ -759,28 +743,30 @@ test "a refusal is only argued from the statements that it shows, however long t
 }
 
 test "the longest explanations are as long as the README says" {
-  after_move = last_reply(53, ["1 Cy", "1 Cy", "4 Bo", "3 Eli"])
+  after_move = Typist.new(53, none).after(["1 Cy", "1 Cy", "4 Bo"]).reply_to("3 Eli")
   expect steps_in(after_move).size == 36
   expect after_move.split_where(line => line == "")[1].count(line => line.starts_with("  ")) == 60
-  expect steps_in(last_reply(17, ["2 Ada", "1 Bo", "3 Dot", "why Eli"])).size == 31
-  expect steps_in(last_reply(210, ["1 Eli", "3 Cy", "4 Bo", "2 Cy"])).size == 33
+  expect steps_in(Typist.new(17, none).after(["2 Ada", "1 Bo", "3 Dot"]).reply_to("why Eli")).size
+    == 31
+  expect steps_in(Typist.new(210, none).after(["1 Eli", "3 Cy", "4 Bo"]).reply_to("2 Cy")).size
+    == 33
 }
 
 test "a question mark prints just what help does" {
-  var session = Session.new(12, :normal)
-  expect session.reply_to("?") == session.reply_to("help")
+  var typist = Typist.new(12, :normal)
+  expect typist.reply_to("?") == typist.reply_to("help")
 }
 
 test "why needs the name of a puppet" {
-  var session = Session.new(12, :normal)
-  expect session.reply_to("why") == [`Name a puppet, as in "why Cy".`, "Your move, Red?"]
-  expect session.reply_to("why Gus")
+  var typist = Typist.new(12, :normal)
+  expect typist.reply_to("why") == [`Name a puppet, as in "why Cy".`, "Your move, Red?"]
+  expect typist.reply_to("why Gus")
     == ["The puppets are Ada, Bo, Cy, Dot, Eli and Fay, or A to F for short.", "Your move, Red?"]
 }
 
 test "a rehearsal's refusal is a paragraph of its own" {
-  var session = Session.new(12, :normal)
-  expect session.reply_to("try 2 Ada") == [
+  var typist = Typist.new(12, :normal)
+  expect typist.reply_to("try 2 Ada") == [
     "",
     "That card speaks of a neighbor that this puppet doesn't have.",
     "",
@@ -790,20 +776,20 @@ test "a rehearsal's refusal is a paragraph of its own" {
 }
 
 test "questions and mistakes are still answered at the interval" {
-  var session = Session.new(12, none).after(["3 Cy", "2 Bo", "1 Ada"])
+  var typist = Typist.new(12, none).after(["3 Cy", "2 Bo", "1 Ada"])
   prompt = "That's the end of act 1. Press Enter to change sides."
-  expect session.reply_to("ways")
+  expect typist.reply_to("ways")
     == ["1 consistent assignment, from Ada to Fay (H is honest, L is lying):", "  HHLLLL", prompt]
-  why = session.reply_to("why Ada")
+  why = typist.reply_to("why Ada")
   expect steps_in(why).size == 3 and why.last() == prompt
-  expect session.reply_to("try") == [`List the moves to rehearse, as in "try 3 Cy, 2 Bo".`, prompt]
+  expect typist.reply_to("try") == [`List the moves to rehearse, as in "try 3 Cy, 2 Bo".`, prompt]
 }
 
 test "a hint can be to burn the act's last card" {
-  var session = Session.new(sample_seed, none).after(opening)
-  position = session.reply_to("3 Bo")
+  var typist = Typist.new(sample_seed, none).after(opening)
+  position = typist.reply_to("3 Bo")
   expect position.join("\n").contains("Red's cards (Player One):\n  (none left)\n")
-  expect session.reply_to("hint") == [
+  expect typist.reply_to("hint") == [
     "Best for Blue: burn 1. With best play, Blue ends this act 1 behind.",
     "  try burn 1",
     "No puppet can take any of your cards, Blue. Which will you burn?",
@@ -811,10 +797,10 @@ test "a hint can be to burn the act's last card" {
 }
 
 test "the review can say that a burn was best" {
-  var session = Session.new(44, none)
+  var typist = Typist.new(44, none)
     .after(["2 Ada", "1 Ada", "burn 1", "2 Cy", ""])
     .after(["burn 1", "1 Ada", "2 Bo"])
-  reply = session.reply_to("2 Bo")
+  reply = typist.reply_to("2 Bo")
   expect reply.any(line => line.ends_with("In all: Player One 4, Player Two 8."))
   expect reply.has("The curtain falls, and the duel goes to Player Two!")
   expect review_in(reply) == [
@@ -827,10 +813,10 @@ test "the review can say that a burn was best" {
 }
 
 test "the review can say that a burn gave something away" {
-  var session = Session.new(15, none)
+  var typist = Typist.new(15, none)
     .after(["1 Ada", "1 Dot", "burn 3", "2 Ada", "2 Bo", "4 Dot", ""])
     .after(["1 Ada", "1 Dot", "4 Ada", "2 Ada"])
-  reply = session.reply_to("2 Bo")
+  reply = typist.reply_to("2 Bo")
   expect reply.any(line => line.ends_with("In all: Player One 5, Player Two 7."))
   expect reply.has("The curtain falls, and the duel goes to Player Two!")
   expect review_in(reply) == [

@@ -1,5 +1,27 @@
-// The lines that a player can type, for tests that try them all or pick some at random.
+// How tests type lines into a session, and the lines that they can choose from.
 import ./reader { names }
+import ./rival { Level }
+import ./session { Session }
+
+// Someone at the keyboard, who has read all that the session has printed so far.
+pub data Typist { session: Session }
+
+pub fn Typist.new(seed: Int, computer: Level?) -> Typist {
+  var session = Session.new(seed, computer)
+  _ = session.take_output()
+  Typist { session }
+}
+
+pub fn Typist.reply_to(edit self, line: Str) -> List<Text> {
+  @session.respond(line)
+  @session.take_output()
+}
+
+// Types these lines, and ignores the replies.
+pub fn Typist.after(take self, lines: [Text]) -> Typist {
+  for line in lines { _ = @reply_to(line) }
+  self
+}
 
 // Each card for each puppet, and each burn, whether or not the referee would allow it.
 pub fn all_moves() -> List<Text> {
