@@ -1,19 +1,13 @@
 import random
-import ./cards { Card }
-import ./helpers { sample_deal }
+import ./helpers { almost_drawn, opening, sample_seed }
 import ./puppets { seat_count }
 import ./shortest { steps_in }
 import ./typing { Typist, all_moves, all_whys }
 
-// This seed deals Red:                    and Blue:
-//   1  My neighbors and I all lie           1  My own nose will grow
-//   2  My left neighbor is honest           2  My right neighbor lies
-//   3  At least four of us lie              3  Exactly one of my neighbors lies
-//   4  At least one of my neighbors lies    4  Everyone to my right lies
-const sample_seed = 3
-
-// These moves leave Red ahead by 3 to 2, with only Fay undecided and one card in each hand.
-const opening: List<Text> = ["1 b", "4 b", "2 d", "2 a", "4 b", "3 d"]
+// A session for two people, on a deal that needn't come from any seed.
+pub fn session_with(deal: Deal) -> Session {
+  Session { seed: sample_seed, computer: none, duel: Duel.new(deal) }
+}
 
 test "a move that breaks a rule is answered, and the turn stays" {
   var typist = Typist.new(sample_seed, none).after(["1 c", "burn 1"])
@@ -153,45 +147,6 @@ test "in any duel, the noses that were explained are the ones that are forced" (
   }
 
   expect typist.session.is_finished()
-}
-
-// What's printed before anything is typed, and the reply to `help`.
-fn screens_with_rules(seed: Int) -> List<List<Text>> {
-  [Session.new(seed, none).take_output(), Typist.new(seed, none).reply_to("help")]
-}
-
-test "the opening screen and the help both say that the ends of the row don't meet" {
-  rule = "The ends of the row don't meet, so Ada can't take a card that speaks of her left, "
-    + "nor Fay one that speaks of her right."
-  for printed in screens_with_rules(27) { expect printed.join(" ").contains(rule) }
-  expect Typist.new(27, none).reply_to("1 a")
-    == ["That card speaks of a neighbor that this puppet doesn't have.", "Your move, Red?"]
-}
-
-// Whether the printed rules keep a card from a puppet, going by their words and the card's alone.
-fn is_forbidden_by(printed: Str, seat: Seat, card: Card) -> Bool {
-  ["left", "right"].any(side => {
-    (card.words.contains(side) or card.words.contains("neighbors"))
-      and ["can't take a card", "one"].any(phrase => {
-        printed.contains("{name_of(seat)} {phrase} that speaks of her {side}")
-      })
-  })
-}
-
-test "a card is only refused for a reason that the rules on the screen give" {
-  card = each(Card.all)
-  deal = Deal { ..sample_deal, red: [card; 4] }
-  for seat in 0..seat_count {
-    session = Session { seed: sample_seed, computer: none, duel: Duel.new(deal) }
-    var typist = Typist { session }
-    reply = typist.reply_to("1 {name_of(seat)}")
-    is_taken = reply[1].starts_with("Red gives")
-    is_contradiction = reply[1].starts_with("Refused! No assignment")
-    for printed in screens_with_rules(sample_seed).map(lines => lines.join(" ")) {
-      expect printed.contains("a contradiction is refused")
-      expect is_forbidden_by(printed, seat, card) == not (is_taken or is_contradiction)
-    }
-  }
 }
 
 test "a refusal shows the smallest conflict, even if a larger one is more recent" {
@@ -387,15 +342,6 @@ test "a rehearsal of the duel's last move doesn't end it" {
   expect not typist.session.is_finished()
 }
 
-test "the opening screen and the help both list try, hint and oops" {
-  for printed in screens_with_rules(12) {
-    expect printed.any(line => line.starts_with("  try "))
-    expect printed.any(line => line.starts_with("  hint "))
-    expect printed.any(line => line.starts_with("  oops "))
-    expect printed.all(line => line.size < 80)
-  }
-}
-
 test "a hint is the same at every level, and its moves are ready to type" {
   computer = each(none, some(Level.easy), some(:normal), some(:hard), some(:perfect))
   var typist = Typist.new(12, computer)
@@ -440,9 +386,6 @@ test "there's no hint at the interval, and one in act 2 says who would win" {
     "Your move, Blue?",
   ]
 }
-
-// With seed 30, these leave Blue one move from the end of the duel.
-const almost_drawn: List<Text> = ["4 Eli", "1 Eli", "3 Dot", "3 Ada", "", "2 Bo", "1 Cy", "4 Ada"]
 
 test "a hint counts in the first act's points" {
   expect Typist.new(30, none).after(almost_drawn).reply_to("hint") == [
@@ -750,11 +693,6 @@ test "the longest explanations are as long as the README says" {
     == 31
   expect steps_in(Typist.new(210, none).after(["1 Eli", "3 Cy", "4 Bo"]).reply_to("2 Cy")).size
     == 33
-}
-
-test "a question mark prints just what help does" {
-  var typist = Typist.new(12, :normal)
-  expect typist.reply_to("?") == typist.reply_to("help")
 }
 
 test "why needs the name of a puppet" {
