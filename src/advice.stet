@@ -1,11 +1,11 @@
 // Puts what the coach finds into English.
 import ./act { Deal, Move }
 import ./coach { Hint, Slip, given_away }
-import ./duel { Duel, Player }
+import ./duel { Duel, Player, Turn }
+import ./lineup { Lineup }
 import ./puppets { name_of }
 
-// `names` has player one's and then player two's.
-pub fn hint(duel: Duel, found: Hint, names: [Text; 2]) -> List<Text> {
+pub fn hint(duel: Duel, found: Hint, lineup: Lineup) -> List<Text> {
   mover = duel.act.turn()
   moves = found.moves.map(move => as_typed(move, duel.deal))
   lead = standing(found.ending.act.lead(mover))
@@ -15,7 +15,7 @@ pub fn hint(duel: Duel, found: Hint, names: [Text; 2]) -> List<Text> {
   ]
   if found.ending.is_over() {
     lines.push(match found.ending.leader() {
-      some(winner) => "Then the duel goes to {names[Int(winner)]}."
+      some(winner) => "Then the duel goes to {lineup.name_of(winner)}."
       none => "Then the duel is a draw."
     })
   }
@@ -34,16 +34,17 @@ fn standing(lead: Int) -> Text {
   if lead > 0 { "{lead} ahead" } else if lead < 0 { "{-lead} behind" } else { "level" }
 }
 
-pub fn review(slips: [Slip], names: [Text; 2]) -> List<Text> {
+pub fn review(slips: [Slip], hinted_turns: [Turn], lineup: Lineup) -> List<Text> {
   var lines: List<Text> = [
     if slips.is_empty() { "Nobody gave anything away." } else { "Where the duel turned:" },
   ]
   for slip in slips {
-    name = names[Int(slip.player())]
-    lines.push("  Act {slip.act_number}, turn {slip.turn}: {name} gave away {slip.amount}.")
+    turn = slip.turn
+    name = lineup.name_of(turn.player())
+    lines.push("  Act {turn.act_number}, turn {turn.number}: {name} gave away {slip.amount}.")
     lines.push(match slip.played {
-      :give(card, seat) => "    {slip.troupe.title} gave {name_of(seat)} \"{card.words}.\""
-      :burn(card) => "    {slip.troupe.title} burned \"{card.words}.\""
+      :give(card, seat) => "    {turn.troupe.title} gave {name_of(seat)} \"{card.words}.\""
+      :burn(card) => "    {turn.troupe.title} burned \"{card.words}.\""
     })
 
     lines.push(match slip.best {
@@ -52,7 +53,16 @@ pub fn review(slips: [Slip], names: [Text; 2]) -> List<Text> {
     })
   }
 
-  sums = Player.all.map(player => "{names[Int(player)]} {given_away(slips, player)}")
+  sums = Player.all.map(player => "{lineup.name_of(player)} {given_away(slips, player)}")
   lines.push("Given away: {sums.join(", ")}.")
+  if not hinted_turns.is_empty() { lines.push(count_of_hints(hinted_turns, lineup)) }
   lines
+}
+
+fn count_of_hints(hinted_turns: [Turn], lineup: Lineup) -> Text {
+  counts = lineup.people().map(player => {
+    "{lineup.name_of(player)} {hinted_turns.count(turn => turn.player() == player)}"
+  })
+
+  "Turns with a hint: {counts.join(", ")}."
 }

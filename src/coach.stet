@@ -1,7 +1,7 @@
 // The coach, who looks ahead to the end of the act whatever the computer's level.
-import ./act { Act, Deal, Move, Troupe }
+import ./act { Act, Deal, Move }
 import ./best_play { game_of, opening_of }
-import ./duel { Duel, Player, player_in }
+import ./duel { Duel, Player, Turn, player_in }
 import ./rival { Level }
 
 // A move that gives the mover the greatest lead at the act's end, if both sides go on playing best.
@@ -49,37 +49,35 @@ pub fn hint(duel: Duel) -> Hint {
 }
 
 // A move that gave something away. The amount is the best move's final lead minus its own.
-pub data Slip { act_number: Int, turn: Int, troupe: Troupe, played: Move, best: Move, amount: Int }
-
-pub fn Slip.player(self) -> Player { player_in(@act_number, @troupe) }
+pub data Slip { turn: Turn, played: Move, best: Move, amount: Int }
 
 pub fn given_away(slips: [Slip], player: Player) -> Int {
   claim result == sum_of(slips, player)
 
-  slips.sum(slip => if slip.player() == player { slip.amount } else { 0 })
+  slips.sum(slip => if slip.turn.player() == player { slip.amount } else { 0 })
 }
 
 spec fn sum_of(slips: [Slip], player: Player) -> Int {
-  slips.sum(slip => if slip.player() == player { slip.amount } else { 0 })
+  slips.sum(slip => if slip.turn.player() == player { slip.amount } else { 0 })
 }
 
 // Each slip is a move that was played and gave that much away, and no such move is left out.
 spec fn are_the_slips(slips: [Slip], act_number: Int, deal: Deal, moves: [Move]) -> Bool {
   (every slip in slips {
-    slip.act_number == act_number and slip.is_true_of(deal, moves)
+    slip.turn.act_number == act_number and slip.is_true_of(deal, moves)
   })
-    and (every at in 1..slips.size { slips[at - 1].turn < slips[at].turn })
+    and (every at in 1..slips.size { slips[at - 1].turn.number < slips[at].turn.number })
     and every at, move in moves {
       opening_of(deal).after_all(moves[..at]).is_best(move)
-        or any slip in slips { slip.turn == at + 1 }
+        or any slip in slips { slip.turn.number == at + 1 }
     }
 }
 
 spec fn Slip.is_true_of(self, deal: Deal, moves: [Move]) -> Bool {
-  if not (1 <= @turn <= moves.size) { return false }
-  game = opening_of(deal).after_all(moves[..@turn - 1])
-  @played == moves[@turn - 1]
-    and @troupe == game.mover
+  if not (1 <= @turn.number <= moves.size) { return false }
+  game = opening_of(deal).after_all(moves[..@turn.number - 1])
+  @played == moves[@turn.number - 1]
+    and @turn.troupe == game.mover
     and game.is_best(@best)
     and @amount == game.worth(@best) - game.worth(@played)
     and @amount > 0
@@ -128,7 +126,8 @@ fn slips_in(act_number: Int, deal: Deal, moves: [Move]) -> List<Slip> {
     if kept < within_reach {
       best = best_move(act)
       amount = within_reach - kept
-      slips.push(Slip { act_number, turn: at + 1, troupe: act.turn(), played, best, amount })
+      turn = Turn { act_number, number: at + 1, troupe: act.turn() }
+      slips.push(Slip { turn, played, best, amount })
     }
 
     act = after

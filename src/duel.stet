@@ -46,6 +46,16 @@ pub fn player_in(act_number: Int, troupe: Troupe) -> Player {
   if (troupe == :red) == (act_number == 1) { :one } else { :two }
 }
 
+// Each act numbers its turns from 1, counting both sides'. One that's played again after an `oops`
+// is the same turn.
+pub data Turn { act_number: Int, number: Int, troupe: Troupe }
+
+pub fn Turn.player(self) -> Player { player_in(@act_number, @troupe) }
+
+pub fn Duel.current_turn(self) -> Turn {
+  Turn { act_number: @act_number(), number: @moves.size + 1, troupe: @act.turn() }
+}
+
 pub fn Duel.is_at_interval(self) -> Bool { @act.is_over() and @first_act is none }
 
 pub fn Duel.is_over(self) -> Bool { @act.is_over() and @first_act is not none }

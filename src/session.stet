@@ -5,8 +5,9 @@ import ./coach
 import ./commands { CardNumber, Command, TypedMove }
 import ./deduction { Step }
 import ./drawing
-import ./duel { Duel, Player }
+import ./duel { Duel, Player, Turn }
 import ./help
+import ./lineup { Lineup }
 import ./narration
 import ./puppets { Fact, Nose, Seat, name_of }
 import ./rival { Level }
@@ -14,8 +15,6 @@ import ./soundness { all_conclusions, is_sound }
 import ./stage { Stage, can_all_stand }
 
 const act_is_over = "This act is over."
-
-type Turn { player: Player, act_number: Int, cards_left: Int }
 
 // The argument explains just the noses that are forced, from what's on the stage.
 spec fn explains(argument: [Step], stage: Stage) -> Bool {
@@ -371,12 +370,8 @@ fn Session.rehearse(edit self, move: Move) {
 
 fn Session.say_hint(edit self) {
   if @duel.act.is_over() { return @say(act_is_over) }
-  @say_lines(advice.hint(@duel, coach.hint(@duel), @names()))
-  @hinted_turns.push_unique(Turn {
-    player: @duel.player_of(@duel.act.turn()),
-    act_number: @duel.act_number(),
-    cards_left: @duel.act.cards_left(),
-  })
+  @say_lines(advice.hint(@duel, coach.hint(@duel), @lineup()))
+  @hinted_turns.push_unique(@duel.current_turn())
 }
 
 fn Session.say_why(edit self, seat: Seat) {
@@ -438,7 +433,7 @@ fn Session.show_position(edit self) {
   }
 
   if not @duel.is_over() { return @prompt() }
-  @say_review()
+  @say_lines(advice.review(coach.review(@duel), @hinted_turns, @lineup()))
   @say_result()
 }
 
@@ -458,18 +453,6 @@ fn Session.prompt(edit self) {
   }
 }
 
-fn Session.say_review(edit self) {
-  @say_lines(advice.review(coach.review(@duel), @names()))
-  if @hinted_turns.is_empty() { return }
-
-  people = Player.all.filter(player => player == :one or @computer is none)
-  counts = people.map(player => {
-    "{@name(player)} {@hinted_turns.count(turn => turn.player == player)}"
-  })
-
-  @say("Turns with a hint: {counts.join(", ")}.")
-}
-
 fn Session.say_result(edit self) {
   @say(match @duel.leader() {
     some(winner) => "The curtain falls, and the duel goes to {@name(winner)}!"
@@ -481,15 +464,11 @@ fn Session.say_result(edit self) {
 
 fn Session.how_to_replay(self) -> Text { "To play this deal again, use --seed {@seed}." }
 
-fn Session.name(self, player: Player) -> Str {
-  if @computer is none {
-    if player == :one { "Player One" } else { "Player Two" }
-  } else {
-    if player == :one { "you" } else { "the computer" }
-  }
+fn Session.lineup(self) -> Lineup {
+  if @computer is none { :two_people } else { :against_computer }
 }
 
-fn Session.names(self) -> [Text; 2] { [@name(:one), @name(:two)] }
+fn Session.name(self, player: Player) -> Str { @lineup().name_of(player) }
 
 fn Session.name_of_troupe(self, troupe: Troupe) -> Text { @name(@duel.player_of(troupe)) }
 

@@ -1,4 +1,4 @@
-// How tests type lines into a session, and the lines that they can choose from.
+// How tests type lines into a session, and pick out the parts of its replies.
 import ./reader { names }
 import ./rival { Level }
 import ./session { Session }
@@ -29,3 +29,14 @@ pub fn all_moves() -> List<Text> {
 }
 
 pub fn all_whys() -> List<Text> { names.map(name => "why {name}") }
+
+// What comes between the last score and the result.
+pub fn review_in(reply: [Text]) -> List<Text> {
+  score = reply.find_where(line => line.starts_with("This act:")) else panic("no score")
+  copy reply[score + 1..reply.size - 2]
+}
+
+// The lines that aren't blank or part of an argument or a list.
+pub fn headlines(reply: [Text]) -> List<Text> {
+  reply.filter(line => not line.is_empty() and not line.starts_with(" "))
+}
