@@ -4,6 +4,7 @@ import ./coach { Hint, Slip, given_away }
 import ./duel { Duel, Player, Turn }
 import ./lineup { Lineup }
 import ./puppets { name_of }
+import ./wording
 
 pub fn hint(duel: Duel, found: Hint, lineup: Lineup) -> List<Text> {
   mover = duel.act.turn()
@@ -42,15 +43,8 @@ pub fn review(slips: [Slip], hinted_turns: [Turn], lineup: Lineup) -> List<Text>
     turn = slip.turn
     name = lineup.name_of(turn.player())
     lines.push("  Act {turn.act_number}, turn {turn.number}: {name} gave away {slip.amount}.")
-    lines.push(match slip.played {
-      :give(card, seat) => "    {turn.troupe.title} gave {name_of(seat)} \"{card.words}.\""
-      :burn(card) => "    {turn.troupe.title} burned \"{card.words}.\""
-    })
-
-    lines.push(match slip.best {
-      :give(card, seat) => "    Best was to give {name_of(seat)} \"{card.words}.\""
-      :burn(card) => "    Best was to burn \"{card.words}.\""
-    })
+    lines.push("    {turn.troupe.title} {wording.action(slip.played, :past)}")
+    lines.push("    Best was {wording.action(slip.best, :infinitive)}")
   }
 
   sums = Player.all.map(player => "{lineup.name_of(player)} {given_away(slips, player)}")

@@ -13,8 +13,7 @@ import ./puppets { Fact, Nose, Seat, name_of }
 import ./rival { Level }
 import ./soundness { all_conclusions, is_sound }
 import ./stage { Stage, can_all_stand }
-
-const act_is_over = "This act is over."
+import ./wording { act_is_over }
 
 // The argument explains just the noses that are forced, from what's on the stage.
 spec fn explains(argument: [Step], stage: Stage) -> Bool {
@@ -189,9 +188,14 @@ fn Session.attempt(edit self, typed: TypedMove) {
   move = @move_for(typed)
   before = Checkpoint { duel: @duel, argument: @argument }
   @play(move) catch refusal {
-    @say_refusal(refusal, typed.number())
-    if refusal is :contradiction(_) and @duel.act.can_burn(move.card()) {
-      @say("No puppet can take this card, so you may pass with \"burn {typed.number()}\".")
+    reason = wording.refuse(refusal, typed.number(), :real)
+    if refusal is :contradiction(_) {
+      @say_paragraph(reason)
+      if @duel.act.can_burn(move.card()) {
+        @say("No puppet can take this card, so you may pass with \"burn {typed.number()}\".")
+      }
+    } else {
+      @say_lines(reason)
     }
 
     @prompt()
@@ -279,15 +283,9 @@ fn Session.play(edit self, move: Move) {
   claim if fails Refusal.contradiction(culprits) { not can_all_stand(culprits) }
   claim every player: Player { @duel.total(player) >= (old @duel).total(player) }
 
-  mover = @duel.act.turn().title
+  mover = @duel.act.turn()
   steps = @take_turn(move)
-  @say("")
-  @say(match move {
-    :give(card, seat) => "{mover} gives {name_of(seat)} \"{card.words}.\""
-    :burn(card) => "{mover} burns \"{card.words}.\""
-  })
-
-  @say_new_noses(steps)
+  @say_paragraph(wording.announce(mover, move, steps, :real))
 }
 
 // Returns the argument for the noses that the move forces, or fails with a Refusal.
@@ -305,16 +303,6 @@ fn Session.take_turn(edit self, move: Move) -> List<Step> {
   steps
 }
 
-fn Session.say_new_noses(edit self, steps: [Step]) {
-  if steps.is_empty() {
-    @say("No new nose is forced.")
-    return
-  }
-
-  @say("Now we know that {narration.clause(deduction.found_by(steps))}:")
-  @say_lines(narration.narrate(steps))
-}
-
 // The moves are really played, but in a copy of the session, of which only the words are kept.
 fn Session.rehearsal(self, moves: [TypedMove]) -> List<Text> {
   if @duel.act.is_over() { return [act_is_over] }
@@ -323,49 +311,20 @@ fn Session.rehearsal(self, moves: [TypedMove]) -> List<Text> {
   for typed in moves {
     move = trial.move_for(typed)
     side = trial.duel.act.turn()
-    number = typed.number()
-    trial.rehearse(move) catch refusal {
-      if refusal is not :contradiction(_) { trial.say("") }
-      match refusal {
-        :act_is_over => trial.say("The act would be over by then.")
-        :not_in_hand if @duel.act.hand(side).has(move.card()) => {
-          trial.say("{side.title} would already have used card {number}.")
-        }
-        :not_in_hand => trial.say("{side.title} has already used card {number}.")
-        :still_playable => {
-          trial.say("A puppet could still take card {number}, so {side.title} can't burn it.")
-        }
-        :missing_neighbor | :contradiction(_) => trial.say_refusal(refusal, number)
-      }
-
+    steps = trial.take_turn(move) catch refusal {
+      is_really_held = @duel.act.hand(side).has(move.card())
+      trial.say_paragraph(wording.refuse(refusal, typed.number(), :rehearsed(side, is_really_held)))
       break
     }
+
+    trial.say_paragraph(wording.announce(side, move, steps, :rehearsed))
+    trial.say(
+      "That would make it Red {trial.duel.act.points(:red)}, Blue {trial.duel.act.points(:blue)}."
+    )
   }
 
-  trial.say("")
-  trial.say("That was only a rehearsal.")
+  trial.say_paragraph(["That was only a rehearsal."])
   trial.take_output()
-}
-
-fn Session.rehearse(edit self, move: Move) {
-  claim if fails Refusal.contradiction(culprits) { not can_all_stand(culprits) }
-
-  mover = @duel.act.turn().title
-  steps = @take_turn(move)
-  @say("")
-  @say(match move {
-    :give(card, seat) => "{mover} would give {name_of(seat)} \"{card.words}.\""
-    :burn(card) => "{mover} would burn \"{card.words}.\""
-  })
-
-  if steps.is_empty() {
-    @say("No new nose would be forced.")
-  } else {
-    @say("Then {narration.clause(deduction.found_by(steps), :rehearsed)}:")
-    @say_lines(narration.narrate(steps))
-  }
-
-  @say("That would make it Red {@duel.act.points(:red)}, Blue {@duel.act.points(:blue)}.")
 }
 
 fn Session.say_hint(edit self) {
@@ -394,24 +353,6 @@ fn Session.say_ways(edit self) {
   count = ways.size.with_noun("consistent assignment", "consistent assignments")
   @say("{count}, from Ada to Fay (H is honest, L is lying):")
   @say_lines(drawing.assignments(ways))
-}
-
-fn Session.say_refusal(edit self, refusal: Refusal, number: CardNumber) {
-  proved require if refusal is :contradiction(culprits) { not can_all_stand(culprits) }
-
-  match refusal {
-    :act_is_over => @say(act_is_over)
-    :not_in_hand => @say("You've already used card {number}.")
-    :missing_neighbor => @say("That card speaks of a neighbor that this puppet doesn't have.")
-    :still_playable => @say("A puppet could still take card {number}, so you can't burn it.")
-    :contradiction(culprits) => {
-      @say("")
-      @say("Refused! No assignment of noses is consistent with:")
-      @say_lines(drawing.speeches(culprits))
-      @say("Here's why:")
-      @say_lines(narration.narrate(deduction.explain_conflict(culprits)))
-    }
-  }
 }
 
 fn Session.show_position(edit self) {
@@ -475,3 +416,8 @@ fn Session.name_of_troupe(self, troupe: Troupe) -> Text { @name(@duel.player_of(
 fn Session.say(edit self, line: Str) { @output.push(line) }
 
 fn Session.say_lines(edit self, take lines: List<Text>) { @output.append(lines) }
+
+fn Session.say_paragraph(edit self, take lines: List<Text>) {
+  @say("")
+  @say_lines(lines)
+}
