@@ -1,6 +1,6 @@
 // Reads the lines that a player types.
 import ./act { Move, hand_size }
-import ./cards { Card }
+import ./duel { Duel }
 import ./puppets { Seat, name_of, seat_count }
 
 // A card keeps the number that it was dealt with, however many others have been played.
@@ -15,7 +15,8 @@ pub fn TypedMove.number(self) -> CardNumber {
   }
 }
 
-pub fn TypedMove.with_hand(self, dealt: [Card; hand_size]) -> Move {
+pub fn TypedMove.move_in(self, duel: Duel) -> Move {
+  dealt = duel.deal.hand(duel.act.turn())
   match self {
     :give(number, seat) => :give(dealt[number - 1], seat)
     :burn(number) => :burn(dealt[number - 1])

@@ -1,8 +1,124 @@
-// Compares what a rehearsal says with what the same moves do in a real duel.
+// Some sample rehearsals, and then generated ones, which are compared with real duels.
 import random
+import ./helpers { opening, sample_seed }
 import ./reader { blanks }
 import ./rival { Level }
-import ./typing { Typist, all_moves, all_whys }
+import ./session { duel_of }
+import ./typing { Typist, all_moves, all_whys, headlines }
+
+test "a rehearsal says what each move would do, and leaves the game as it was" {
+  var typist = Typist.new(12, each(none, some(Level.normal)))
+  before = copy typist
+  expect typist.reply_to("try 3 Cy, give 2 to b") == [
+    "",
+    `Red would give Cy "My nose matches my left neighbor's."`,
+    "Then Bo would be honest:",
+    `  - If Cy is honest, "My nose matches my left neighbor's" is true, and if not,`,
+    `    it's false. Either way, Bo is honest.`,
+    "That would make it Red 0, Blue 1.",
+    "",
+    `Blue would give Bo "Everyone to my right lies."`,
+    "Then Cy, Dot, Eli and Fay would lie:",
+    `  - Bo is honest, so "Everyone to my right lies" is true. So Cy, Dot, Eli and`,
+    `    Fay lie.`,
+    "That would make it Red 2, Blue 3.",
+    "",
+    "That was only a rehearsal.",
+    "Your move, Red?",
+  ]
+  expect typist == before and duel_of(typist.session).act.hand(:red).size == 4
+  expect typist.reply_to("ways")[0].starts_with("64 consistent assignments")
+  expect typist.reply_to("why Bo")[0].starts_with("Bo is undecided")
+}
+
+test "a rehearsal stops at a conflict, which counts its statements as played" {
+  var typist = Typist.new(27, none).after(["2 a"])
+  reply = typist.reply_to("try 1 a, 3 a, 2 b")
+  expect headlines(reply) == [
+    `Blue would give Ada "At least four of us lie."`,
+    "Then Ada would lie:",
+    "That would make it Red 0, Blue 1.",
+    "Refused! No assignment of noses is consistent with:",
+    "Here's why:",
+    "That was only a rehearsal.",
+    "Your move, Blue?",
+  ]
+  expect reply.filter(line => line.starts_with("  Ada:")) == [
+    `  Ada: "At least four of us are honest."`,
+    `  Ada: "At least four of us lie."`,
+    `  Ada: "Exactly three of us lie."`,
+  ]
+  expect duel_of(typist.session).act.stage.statements.size == 1
+}
+
+test "a rehearsal's refusal is a paragraph of its own" {
+  var typist = Typist.new(12, :normal)
+  expect typist.reply_to("try 2 Ada") == [
+    "",
+    "That card speaks of a neighbor that this puppet doesn't have.",
+    "",
+    "That was only a rehearsal.",
+    "Your move, Red?",
+  ]
+}
+
+test "a rehearsed move is refused for its usual reason, or because the act would be over" {
+  ending: List<Text> = ["That was only a rehearsal.", "Your move, Red?"]
+  expect headlines(Typist.new(12, none).reply_to("try burn 1"))
+    == ["A puppet could still take card 1, so Red can't burn it."] + ending
+  expect headlines(Typist.new(12, none).reply_to("try 3 Cy, 2 Bo, 3 Bo"))[5..]
+    == ["That would make it Red 2, Blue 3.", "Red would already have used card 3."] + ending
+  expect headlines(Typist.new(12, none).reply_to("try 3 Cy, 2 Bo, 1 Ada, 1 Bo"))[8..]
+    == ["That would make it Red 3, Blue 3.", "The act would be over by then."] + ending
+}
+
+test "a rehearsal's refusals name the side whose turn it would be, and a real move's say you" {
+  var typist = Typist.new(12, :normal).after(["1 Ada"])  // The computer replies with its card 4.
+  ending: List<Text> = ["That was only a rehearsal.", "Your move, Red?"]
+  expect headlines(typist.reply_to("try 2 Bo, 4 Eli")).last_items(3)
+    == ["Blue has already used card 4."] + ending
+  expect headlines(typist.reply_to("try 2 Bo, 1 Eli, 2 Fay")).last_items(3)
+    == ["Red would already have used card 2."] + ending
+  expect headlines(typist.reply_to("try 1 Bo")) == ["Red has already used card 1."] + ending
+  expect headlines(typist.reply_to("try 2 Bo, burn 1")).last_items(3)
+    == ["A puppet could still take card 1, so Blue can't burn it."] + ending
+  expect typist.reply_to("1 Bo") == ["You've already used card 1.", "Your move, Red?"]
+  expect typist.reply_to("burn 2")
+    == ["A puppet could still take card 2, so you can't burn it.", "Your move, Red?"]
+}
+
+test "a rehearsal can burn a card, but doesn't advise it" {
+  expect headlines(Typist.new(sample_seed, none).after(["3 f"]).reply_to("try 1 d")) == [
+    "Refused! No assignment of noses is consistent with:",
+    "Here's why:",
+    "That was only a rehearsal.",
+    "Your move, Blue?",
+  ]
+  expect Typist.new(sample_seed, none).after(["3 f"]).reply_to("try burn 1")[1..4] == [
+    `Blue would burn "My own nose will grow."`,
+    "No new nose would be forced.",
+    "That would make it Red 0, Blue 0.",
+  ]
+}
+
+test "a try that isn't all moves gets advice, and rehearses nothing" {
+  expect Typist.new(12, none).reply_to(each("try", "try 3 Cy,", "try why Cy"))
+    == [`List the moves to rehearse, as in "try 3 Cy, 2 Bo".`, "Your move, Red?"]
+  expect Typist.new(12, none).reply_to("try 3 Cy, 9 Bo")
+    == ["The cards are numbered 1 to 4.", "Your move, Red?"]
+}
+
+test "there's nothing to rehearse at the interval" {
+  expect Typist.new(sample_seed, none).after(opening + ["3 f"]).reply_to("try 3 a")
+    == ["This act is over.", "That's the end of act 1. Press Enter to change sides."]
+}
+
+test "a rehearsal of the duel's last move doesn't end it" {
+  var typist = Typist.new(sample_seed, none).after(opening + ["3 f", ""] + opening)
+  expect typist.reply_to("try 3 f").last_items(2)
+    == ["That was only a rehearsal.", "Your move, Red?"]
+  expect not typist.session.is_finished()
+}
 
 fn score_in(reply: [Text]) -> Text? {
   found = try reply.filter_map(line => blanks(line, "This act: _. In all: _")).first()

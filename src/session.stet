@@ -6,43 +6,31 @@ import ./commands { CardNumber, Command, TypedMove }
 import ./deduction { Step }
 import ./drawing
 import ./duel { Duel, Player, Turn }
+import ./explained_duel { ExplainedDuel }
 import ./help
 import ./lineup { Lineup }
 import ./narration
 import ./puppets { Fact, Nose, Seat, name_of }
+import ./rehearsals
 import ./rival { Level }
 import ./soundness { all_conclusions, is_sound }
 import ./stage { Stage, can_all_stand }
 import ./wording { act_is_over }
-
-// The argument explains just the noses that are forced, from what's on the stage.
-spec fn explains(argument: [Step], stage: Stage) -> Bool {
-  is_sound(argument, stage.statements, []) and every fact: Fact {
-    all_conclusions(argument).has(fact) == stage.forces(fact.seat, fact.nose)
-  }
-}
-
-// The game as it stood just before a person's move.
-type Checkpoint { duel: Duel, argument: List<Step> }
-  claim explains(@argument, @duel.act.stage)
 
 type UndoRefusal = act_is_over | no_move | already_undone(Troupe) | point_was_won
 
 pub type Session {
   seed: Int,
   computer: Level?,  // It's player two, unless two people are playing.
-  duel: Duel,
-  argument: List<Step> = [],
-  checkpoint: Checkpoint? = none,  // This is where `oops` would go back to.
-  have_undone: List<Troupe> = [],  // These sides have spent their `oops` in this act.
+  current: ExplainedDuel,
+  checkpoint: ExplainedDuel? = none,  // `oops` would go back here, to before a person's move.
+  have_undone: List<Troupe> = [],     // These sides have spent their `oops` in this act.
   hinted_turns: List<Turn> = [],
   has_quit: Bool = false,
   output: List<Text> = [],
 }
-  claim explains(@argument, @duel.act.stage)
-
   // An `oops` only ever goes back to an earlier turn of this act.
-  claim if @checkpoint is some(before) { comes_before(before.duel, @duel) }
+  claim if @checkpoint is some(before) { comes_before(before.duel, @current.duel) }
 
 spec fn comes_before(earlier: Duel, later: Duel) -> Bool {
   earlier.deal == later.deal
@@ -55,7 +43,7 @@ spec fn comes_before(earlier: Duel, later: Duel) -> Bool {
 pub fn Session.new(seed: Int, computer: Level?) -> Session {
   claim result.checkpoint is none and result.have_undone.is_empty()
 
-  var session = Session { seed, computer, duel: Duel.new(Deal.shuffled(seed)) }
+  var session = Session { seed, computer, current: ExplainedDuel.new(Deal.shuffled(seed)) }
   session.say("THE PUPPETS WHO LIE")
   session.say_lines(help.lines())
   session.say("")
@@ -64,7 +52,7 @@ pub fn Session.new(seed: Int, computer: Level?) -> Session {
   session
 }
 
-pub fn Session.is_finished(self) -> Bool { @has_quit or @duel.is_over() }
+pub fn Session.is_finished(self) -> Bool { @has_quit or @current.duel.is_over() }
 
 // The lines that have been said since this was last called.
 pub fn Session.take_output(edit self) -> List<Text> { replace(edit @output, []) }
@@ -75,7 +63,9 @@ pub fn Session.respond(edit self, line: Str) {
   claim if commands.parse(line) fails { only_spoke(self, old self) }
 
   // Nothing that's typed takes back a point.
-  claim every player: Player { @duel.total(player) >= (old @duel).total(player) }
+  claim every player: Player {
+    @current.duel.total(player) >= (old @current.duel).total(player)
+  }
 
   command = commands.parse(line) catch mistake {
     @say(mistake.advice)
@@ -105,22 +95,24 @@ fn Session.obey(edit self, command: Command) {
 
   // Whatever is asked between a move and its `oops`, there's the same position to go back to.
   claim if command is not :move(_) | :undo
-      and not (command is :next and (old @duel).is_at_interval()) {
-    @duel == old @duel and @checkpoint == old @checkpoint and @have_undone == old @have_undone
+      and not (command is :next and (old @current.duel).is_at_interval()) {
+    @current == old @current and @checkpoint == old @checkpoint and @have_undone == old @have_undone
   }
 
   // Each act begins with no move to undo, and an `oops` for each side.
-  claim if command is :next and (old @duel).is_at_interval() {
+  claim if command is :next and (old @current.duel).is_at_interval() {
     @checkpoint is none and @have_undone.is_empty()
   }
 
-  claim every player: Player { @duel.total(player) >= (old @duel).total(player) }
+  claim every player: Player {
+    @current.duel.total(player) >= (old @current.duel).total(player)
+  }
 
   match command {
     :move(typed) => @attempt(typed)
     :undo => @attempt_undo()
     :rehearse(moves) => {
-      @say_lines(@rehearsal(moves))
+      @say_lines(rehearsals.rehearse(@current, moves))
       @prompt()
     }
     :hint => {
@@ -135,9 +127,8 @@ fn Session.obey(edit self, command: Command) {
       @say_ways()
       @prompt()
     }
-    :next if @duel.is_at_interval() => {
-      @duel.begin_second_act()
-      @argument.clear()
+    :next if @current.duel.is_at_interval() => {
+      @current.begin_second_act()
       @checkpoint = none
       @have_undone.clear()
       @begin_act()
@@ -154,24 +145,22 @@ fn Session.obey(edit self, command: Command) {
 
 fn Session.begin_act(edit self) {
   @say("")
-  @say("=== Act {@duel.act_number()} of 2 ===")
+  @say("=== Act {@current.duel.act_number()} of 2 ===")
   @say("Red ({@name_of_troupe(:red)}) leads against Blue ({@name_of_troupe(:blue)}).")
   @let_computer_move()
   @show_position()
 }
 
-fn Session.move_for(self, typed: TypedMove) -> Move {
-  typed.with_hand(@duel.deal.hand(@duel.act.turn()))
-}
-
 // A move keeps the position that it was made in, and one that's refused changes nothing.
 spec fn is_after_move(now: Session, then: Session, typed: TypedMove) -> Bool {
-  if not then.duel.act.is_legal(then.move_for(typed)) { return only_spoke(now, then) }
+  if not then.current.duel.act.is_legal(typed.move_in(then.current.duel)) {
+    return only_spoke(now, then)
+  }
+
   kept = now.checkpoint else return false
-  kept.duel == then.duel and kept.argument == then.argument and identical(now, Session {
+  kept == then.current and identical(now, Session {
     ..then,
-    duel: now.duel,
-    argument: now.argument,
+    current: now.current,
     checkpoint: kept,
     output: now.output,
   })
@@ -183,15 +172,17 @@ spec fn only_spoke(now: Session, then: Session) -> Bool {
 
 fn Session.attempt(edit self, typed: TypedMove) {
   claim is_after_move(self, old self, typed)
-  claim every player: Player { @duel.total(player) >= (old @duel).total(player) }
+  claim every player: Player {
+    @current.duel.total(player) >= (old @current.duel).total(player)
+  }
 
-  move = @move_for(typed)
-  before = Checkpoint { duel: @duel, argument: @argument }
+  move = typed.move_in(@current.duel)
+  before = @current
   @play(move) catch refusal {
     reason = wording.refuse(refusal, typed.number(), :real)
     if refusal is :contradiction(_) {
       @say_paragraph(reason)
-      if @duel.act.can_burn(move.card()) {
+      if @current.duel.act.can_burn(move.card()) {
         @say("No puppet can take this card, so you may pass with \"burn {typed.number()}\".")
       }
     } else {
@@ -211,15 +202,17 @@ fn Session.attempt(edit self, typed: TypedMove) {
 spec fn is_after_oops(now: Session, then: Session) -> Bool {
   kept = then.checkpoint else return only_spoke(now, then)
   mover = kept.duel.act.turn()
-  has_scored = any troupe: Troupe { then.duel.act.points(troupe) > kept.duel.act.points(troupe) }
-  if then.duel.act.is_over() or then.have_undone.has(mover) or has_scored {
+  has_scored = any troupe: Troupe {
+    then.current.duel.act.points(troupe) > kept.duel.act.points(troupe)
+  }
+
+  if then.current.duel.act.is_over() or then.have_undone.has(mover) or has_scored {
     return only_spoke(now, then)
   }
 
   now.have_undone == then.have_undone + [mover] and identical(now, Session {
     ..then,
-    duel: kept.duel,
-    argument: kept.argument,
+    current: kept,
     checkpoint: none,
     have_undone: now.have_undone,
     output: now.output,
@@ -241,7 +234,7 @@ fn Session.attempt_undo(edit self) {
     return
   }
 
-  mover = @duel.act.turn()
+  mover = @current.duel.act.turn()
   for at, move in reverse undone {
     troupe = if at == 0 { mover } else { mover.rival() }
     @say("{troupe.title} picks up \"{move.card().words}.\"")
@@ -253,103 +246,75 @@ fn Session.attempt_undo(edit self) {
 // Returns the person's move and any reply by the computer, or fails with an UndoRefusal.
 fn Session.undo(edit self) -> List<Move> {
   // The cards that are picked up are those of just the moves that the duel forgets.
-  claim if succeeds { @duel.moves + result == old @duel.moves }
+  claim if succeeds { @current.duel.moves + result == old @current.duel.moves }
 
-  if @duel.act.is_over() { fail UndoRefusal.act_is_over }
+  if @current.duel.act.is_over() { fail UndoRefusal.act_is_over }
   before = @checkpoint else fail UndoRefusal.no_move
   mover = before.duel.act.turn()
   if @have_undone.has(mover) { fail UndoRefusal.already_undone(mover) }
-  if Player.all.any(player => before.duel.total(player) < @duel.total(player)) {
+  if Player.all.any(player => before.duel.total(player) < @current.duel.total(player)) {
     fail UndoRefusal.point_was_won
   }
 
-  undone = copy @duel.moves[before.duel.moves.size..]
-  @duel = before.duel
-  @argument = before.argument
+  undone = copy @current.duel.moves[before.duel.moves.size..]
+  @current = before
   @checkpoint = none
   @have_undone.push(mover)
   undone
 }
 
 fn Session.let_computer_move(edit self) {
-  claim every player: Player { @duel.total(player) >= (old @duel).total(player) }
+  claim every player: Player {
+    @current.duel.total(player) >= (old @current.duel).total(player)
+  }
 
   level = @computer else return
-  if @duel.act.is_over() or @duel.player_of(@duel.act.turn()) == :one { return }
-  @play(rival.choose(@duel.act, level, @seed)) catch _ { panic("the computer's move was refused") }
+  if @current.duel.act.is_over() or @current.duel.player_of(@current.duel.act.turn()) == :one {
+    return
+  }
+
+  @play(rival.choose(@current.duel.act, level, @seed)) catch _ {
+    panic("the computer's move was refused")
+  }
 }
 
 fn Session.play(edit self, move: Move) {
   claim if fails Refusal.contradiction(culprits) { not can_all_stand(culprits) }
-  claim every player: Player { @duel.total(player) >= (old @duel).total(player) }
+  claim every player: Player {
+    @current.duel.total(player) >= (old @current.duel).total(player)
+  }
 
-  mover = @duel.act.turn()
-  steps = @take_turn(move)
+  mover = @current.duel.act.turn()
+  steps = @current.play(move)
   @say_paragraph(wording.announce(mover, move, steps, :real))
 }
 
-// Returns the argument for the noses that the move forces, or fails with a Refusal.
-fn Session.take_turn(edit self, move: Move) -> List<Step> {
-  claim if fails Refusal.contradiction(culprits) { not can_all_stand(culprits) }
-  claim every player: Player { @duel.total(player) >= (old @duel).total(player) }
-
-  spec before = @duel.act.stage.statements
-  @duel.play(move)
-  explained = deduction.found_by(@argument)
-  steps = deduction.explain_forced(@duel.act.stage, explained)
-  proof soundness.still_sound(@argument, before, [], @duel.act.stage.statements, [])
-  proof soundness.joined(@argument, steps, @duel.act.stage.statements, [])
-  @argument.extend(steps)
-  steps
-}
-
-// The moves are really played, but in a copy of the session, of which only the words are kept.
-fn Session.rehearsal(self, moves: [TypedMove]) -> List<Text> {
-  if @duel.act.is_over() { return [act_is_over] }
-
-  var trial = Session { ..self, output: [] }
-  for typed in moves {
-    move = trial.move_for(typed)
-    side = trial.duel.act.turn()
-    steps = trial.take_turn(move) catch refusal {
-      is_really_held = @duel.act.hand(side).has(move.card())
-      trial.say_paragraph(wording.refuse(refusal, typed.number(), :rehearsed(side, is_really_held)))
-      break
-    }
-
-    trial.say_paragraph(wording.announce(side, move, steps, :rehearsed))
-    trial.say(
-      "That would make it Red {trial.duel.act.points(:red)}, Blue {trial.duel.act.points(:blue)}."
-    )
-  }
-
-  trial.say_paragraph(["That was only a rehearsal."])
-  trial.take_output()
-}
-
 fn Session.say_hint(edit self) {
-  if @duel.act.is_over() { return @say(act_is_over) }
-  @say_lines(advice.hint(@duel, coach.hint(@duel), @lineup()))
-  @hinted_turns.push_unique(@duel.current_turn())
+  if @current.duel.act.is_over() { return @say(act_is_over) }
+  @say_lines(advice.hint(@current.duel, coach.hint(@current.duel), @lineup()))
+  @hinted_turns.push_unique(@current.duel.current_turn())
 }
 
 fn Session.say_why(edit self, seat: Seat) {
-  if @duel.act.stage.verdict(seat) is some(nose) {
+  if @current.duel.act.stage.verdict(seat) is some(nose) {
     fact = Fact { seat, nose }
     @say("Here's why {narration.clause([fact])}:")
-    @say_lines(narration.narrate(deduction.explain_nose(@duel.act.stage, @argument, fact)))
+    @say_lines(
+      narration.narrate(deduction.explain_nose(@current.duel.act.stage, @current.argument, fact))
+    )
     return
   }
 
   @say("{name_of(seat)} is undecided, since both of these are consistent:")
   for nose in Nose.all {
-    example = @duel.act.stage.example(seat, nose) else panic("an undecided nose can go either way")
+    example =
+      @current.duel.act.stage.example(seat, nose) else panic("an undecided nose can go either way")
     @say("  - {narration.clause(puppets.facts_of(example))}.")
   }
 }
 
 fn Session.say_ways(edit self) {
-  ways = @duel.act.stage.consistent_assignments()
+  ways = @current.duel.act.stage.consistent_assignments()
   count = ways.size.with_noun("consistent assignment", "consistent assignments")
   @say("{count}, from Ada to Fay (H is honest, L is lying):")
   @say_lines(drawing.assignments(ways))
@@ -357,37 +322,37 @@ fn Session.say_ways(edit self) {
 
 fn Session.show_position(edit self) {
   @say("")
-  @say_lines(drawing.row_of_puppets(@duel.act.stage))
-  if not @duel.act.stage.statements.is_empty() {
+  @say_lines(drawing.row_of_puppets(@current.duel.act.stage))
+  if not @current.duel.act.stage.statements.is_empty() {
     @say("")
-    @say_lines(drawing.speeches(@duel.act.stage.statements))
+    @say_lines(drawing.speeches(@current.duel.act.stage.statements))
   }
 
   @say("")
   @say(
-    "This act: Red {@duel.act.points(:red)}, Blue {@duel.act.points(:blue)}. "
-      + "In all: {@name(:one)} {@duel.total(:one)}, {@name(:two)} {@duel.total(:two)}."
+    "This act: {wording.score(@current.duel.act)}. "
+      + "In all: {@name(:one)} {@current.duel.total(:one)}, {@name(:two)} {@current.duel.total(:two)}."
   )
-  if not @duel.act.is_over() {
-    @show_hand(@duel.act.turn().rival())
-    @show_hand(@duel.act.turn())
+  if not @current.duel.act.is_over() {
+    @show_hand(@current.duel.act.turn().rival())
+    @show_hand(@current.duel.act.turn())
   }
 
-  if not @duel.is_over() { return @prompt() }
-  @say_lines(advice.review(coach.review(@duel), @hinted_turns, @lineup()))
+  if not @current.duel.is_over() { return @prompt() }
+  @say_lines(advice.review(coach.review(@current.duel), @hinted_turns, @lineup()))
   @say_result()
 }
 
 fn Session.show_hand(edit self, troupe: Troupe) {
   @say("{troupe.title}'s cards ({@name_of_troupe(troupe)}):")
-  @say_lines(drawing.hand(@duel.deal, @duel.act, troupe))
+  @say_lines(drawing.hand(@current.duel.deal, @current.duel.act, troupe))
 }
 
 fn Session.prompt(edit self) {
-  mover = @duel.act.turn()
-  if @duel.is_at_interval() {
+  mover = @current.duel.act.turn()
+  if @current.duel.is_at_interval() {
     @say("That's the end of act 1. Press Enter to change sides.")
-  } else if @duel.act.hand(mover).all(card => @duel.act.can_burn(card)) {
+  } else if @current.duel.act.hand(mover).all(card => @current.duel.act.can_burn(card)) {
     @say("No puppet can take any of your cards, {mover.title}. Which will you burn?")
   } else {
     @say("Your move, {mover.title}?")
@@ -395,7 +360,7 @@ fn Session.prompt(edit self) {
 }
 
 fn Session.say_result(edit self) {
-  @say(match @duel.leader() {
+  @say(match @current.duel.leader() {
     some(winner) => "The curtain falls, and the duel goes to {@name(winner)}!"
     none => "The curtain falls on a draw."
   })
@@ -411,7 +376,7 @@ fn Session.lineup(self) -> Lineup {
 
 fn Session.name(self, player: Player) -> Str { @lineup().name_of(player) }
 
-fn Session.name_of_troupe(self, troupe: Troupe) -> Text { @name(@duel.player_of(troupe)) }
+fn Session.name_of_troupe(self, troupe: Troupe) -> Text { @name(@current.duel.player_of(troupe)) }
 
 fn Session.say(edit self, line: Str) { @output.push(line) }
 

@@ -6,8 +6,10 @@ import ./typing { Typist, all_moves, all_whys, headlines, review_in }
 
 // A session for two people, on a deal that needn't come from any seed.
 pub fn session_with(deal: Deal) -> Session {
-  Session { seed: sample_seed, computer: none, duel: Duel.new(deal) }
+  Session { seed: sample_seed, computer: none, current: ExplainedDuel.new(deal) }
 }
+
+pub fn duel_of(session: Session) -> read Duel { session.current.duel }
 
 test "the interval waits for Enter, and then the players change sides" {
   var typist = Typist.new(sample_seed, none).after(opening + ["3 f"])
@@ -83,14 +85,14 @@ test "in any duel, the noses that were explained are the ones that are forced" (
     for line in lines {
       if typist.session.is_finished() { break }
       expect typist.reply_to(line).all(row => row.size < 80)
-      if is_solo and not typist.session.duel.act.is_over() {
-        expect typist.session.duel.player_of(typist.session.duel.act.turn()) == :one
+      if is_solo and not typist.session.current.duel.act.is_over() {
+        expect typist.session.current.duel.player_of(typist.session.current.duel.act.turn()) == :one
       }
 
-      explained = typist.session.argument.flat_map(step => step.found())
+      explained = typist.session.current.argument.flat_map(step => step.found())
       for seat in 0..seat_count {
         expect explained.first_where(fact => fact.seat == seat)?.nose
-          == typist.session.duel.act.stage.verdict(seat)
+          == typist.session.current.duel.act.stage.verdict(seat)
       }
     }
   }
@@ -161,109 +163,6 @@ test "a count can use the cards of two speakers" {
   ]
 }
 
-test "a rehearsal says what each move would do, and leaves the game as it was" {
-  var typist = Typist.new(12, each(none, some(Level.normal)))
-  before = copy typist
-  expect typist.reply_to("try 3 Cy, give 2 to b") == [
-    "",
-    `Red would give Cy "My nose matches my left neighbor's."`,
-    "Then Bo would be honest:",
-    `  - If Cy is honest, "My nose matches my left neighbor's" is true, and if not,`,
-    `    it's false. Either way, Bo is honest.`,
-    "That would make it Red 0, Blue 1.",
-    "",
-    `Blue would give Bo "Everyone to my right lies."`,
-    "Then Cy, Dot, Eli and Fay would lie:",
-    `  - Bo is honest, so "Everyone to my right lies" is true. So Cy, Dot, Eli and`,
-    `    Fay lie.`,
-    "That would make it Red 2, Blue 3.",
-    "",
-    "That was only a rehearsal.",
-    "Your move, Red?",
-  ]
-  expect typist == before and typist.session.duel.act.hand(:red).size == 4
-  expect typist.reply_to("ways")[0].starts_with("64 consistent assignments")
-  expect typist.reply_to("why Bo")[0].starts_with("Bo is undecided")
-}
-
-test "a rehearsal stops at a conflict, which counts its statements as played" {
-  var typist = Typist.new(27, none).after(["2 a"])
-  reply = typist.reply_to("try 1 a, 3 a, 2 b")
-  expect headlines(reply) == [
-    `Blue would give Ada "At least four of us lie."`,
-    "Then Ada would lie:",
-    "That would make it Red 0, Blue 1.",
-    "Refused! No assignment of noses is consistent with:",
-    "Here's why:",
-    "That was only a rehearsal.",
-    "Your move, Blue?",
-  ]
-  expect reply.filter(line => line.starts_with("  Ada:")) == [
-    `  Ada: "At least four of us are honest."`,
-    `  Ada: "At least four of us lie."`,
-    `  Ada: "Exactly three of us lie."`,
-  ]
-  expect typist.session.duel.act.stage.statements.size == 1
-}
-
-test "a try that isn't all moves gets advice, and rehearses nothing" {
-  expect Typist.new(12, none).reply_to(each("try", "try 3 Cy,", "try why Cy"))
-    == [`List the moves to rehearse, as in "try 3 Cy, 2 Bo".`, "Your move, Red?"]
-  expect Typist.new(12, none).reply_to("try 3 Cy, 9 Bo")
-    == ["The cards are numbered 1 to 4.", "Your move, Red?"]
-}
-
-test "a rehearsed move is refused for its usual reason, or because the act would be over" {
-  ending: List<Text> = ["That was only a rehearsal.", "Your move, Red?"]
-  expect headlines(Typist.new(12, none).reply_to("try burn 1"))
-    == ["A puppet could still take card 1, so Red can't burn it."] + ending
-  expect headlines(Typist.new(12, none).reply_to("try 3 Cy, 2 Bo, 3 Bo"))[5..]
-    == ["That would make it Red 2, Blue 3.", "Red would already have used card 3."] + ending
-  expect headlines(Typist.new(12, none).reply_to("try 3 Cy, 2 Bo, 1 Ada, 1 Bo"))[8..]
-    == ["That would make it Red 3, Blue 3.", "The act would be over by then."] + ending
-}
-
-test "a rehearsal's refusals name the side whose turn it would be, and a real move's say you" {
-  var typist = Typist.new(12, :normal).after(["1 Ada"])  // The computer replies with its card 4.
-  ending: List<Text> = ["That was only a rehearsal.", "Your move, Red?"]
-  expect headlines(typist.reply_to("try 2 Bo, 4 Eli")).last_items(3)
-    == ["Blue has already used card 4."] + ending
-  expect headlines(typist.reply_to("try 2 Bo, 1 Eli, 2 Fay")).last_items(3)
-    == ["Red would already have used card 2."] + ending
-  expect headlines(typist.reply_to("try 1 Bo")) == ["Red has already used card 1."] + ending
-  expect headlines(typist.reply_to("try 2 Bo, burn 1")).last_items(3)
-    == ["A puppet could still take card 1, so Blue can't burn it."] + ending
-  expect typist.reply_to("1 Bo") == ["You've already used card 1.", "Your move, Red?"]
-  expect typist.reply_to("burn 2")
-    == ["A puppet could still take card 2, so you can't burn it.", "Your move, Red?"]
-}
-
-test "a rehearsal can burn a card, but doesn't advise it" {
-  expect headlines(Typist.new(sample_seed, none).after(["3 f"]).reply_to("try 1 d")) == [
-    "Refused! No assignment of noses is consistent with:",
-    "Here's why:",
-    "That was only a rehearsal.",
-    "Your move, Blue?",
-  ]
-  expect Typist.new(sample_seed, none).after(["3 f"]).reply_to("try burn 1")[1..4] == [
-    `Blue would burn "My own nose will grow."`,
-    "No new nose would be forced.",
-    "That would make it Red 0, Blue 0.",
-  ]
-}
-
-test "there's nothing to rehearse at the interval" {
-  expect Typist.new(sample_seed, none).after(opening + ["3 f"]).reply_to("try 3 a")
-    == ["This act is over.", "That's the end of act 1. Press Enter to change sides."]
-}
-
-test "a rehearsal of the duel's last move doesn't end it" {
-  var typist = Typist.new(sample_seed, none).after(opening + ["3 f", ""] + opening)
-  expect typist.reply_to("try 3 f").last_items(2)
-    == ["That was only a rehearsal.", "Your move, Red?"]
-  expect not typist.session.is_finished()
-}
-
 test "oops puts a card back, and the turn is played again" {
   var typist = Typist.new(12, none)
   start = typist.reply_to("stage")
@@ -317,7 +216,8 @@ test "oops undoes a burn, whatever was asked or refused since" {
   typist = typist.after(["burn 3", "why Eli", "try 1 Bo"])
   expect typist.reply_to("2 Ada")[0].starts_with("That card speaks of a neighbor")
   expect typist.reply_to("oops") == [`Blue picks up "My own nose will grow."`] + position
-  expect typist.session.duel.act.hand(:blue).size == 4 and position.last() == "Your move, Blue?"
+  expect typist.session.current.duel.act.hand(:blue).size == 4
+    and position.last() == "Your move, Blue?"
   expect position.has(`  Fay: "My nose matches my left neighbor's."`)
   expect typist.reply_to("why Eli")[0] == "Here's why Eli is honest:"
 }
@@ -394,7 +294,7 @@ test "a hint on a turn that's then undone still counts, and only once if that tu
   var typist = Typist.new(12, none).after(first_turns), reply = List<Text>()
   while not typist.session.is_finished() {
     reply = typist.reply_to(
-      if typist.session.duel.act.is_over() { "" } else { first_legal(typist.session) }
+      if typist.session.current.duel.act.is_over() { "" } else { first_legal(typist.session) }
     )
   }
 
@@ -402,9 +302,9 @@ test "a hint on a turn that's then undone still counts, and only once if that tu
 }
 
 fn first_legal(session: Session) -> Text {
-  match rival.legal_moves(session.duel.act)[0] {
-    :give(card, seat) => "{session.duel.deal.number_of(card)} {name_of(seat)}"
-    :burn(card) => "burn {session.duel.deal.number_of(card)}"
+  match rival.legal_moves(session.current.duel.act)[0] {
+    :give(card, seat) => "{session.current.duel.deal.number_of(card)} {name_of(seat)}"
+    :burn(card) => "burn {session.current.duel.deal.number_of(card)}"
   }
 }
 
@@ -418,7 +318,8 @@ test "moves that are undone, and an oops that's refused, change nothing that's p
   while not plain.session.is_finished() {
     // A mistyped move is only kept in this duel if it was made and then undone.
     var trial = clumsy.after([moves[rng.below(moves.size)]])
-    if trial.session.duel != clumsy.session.duel and not trial.session.is_finished() {
+    if trial.session.current.duel != clumsy.session.current.duel
+        and not trial.session.is_finished() {
       before = copy trial
       if trial.reply_to("oops")[0].contains("picks up") {
         clumsy = trial
@@ -503,17 +404,6 @@ test "why needs the name of a puppet" {
   expect typist.reply_to("why") == [`Name a puppet, as in "why Cy".`, "Your move, Red?"]
   expect typist.reply_to("why Gus")
     == ["The puppets are Ada, Bo, Cy, Dot, Eli and Fay, or A to F for short.", "Your move, Red?"]
-}
-
-test "a rehearsal's refusal is a paragraph of its own" {
-  var typist = Typist.new(12, :normal)
-  expect typist.reply_to("try 2 Ada") == [
-    "",
-    "That card speaks of a neighbor that this puppet doesn't have.",
-    "",
-    "That was only a rehearsal.",
-    "Your move, Red?",
-  ]
 }
 
 test "questions and mistakes are still answered at the interval" {

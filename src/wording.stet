@@ -1,5 +1,5 @@
 // Puts moves and their refusals into English, whether they're real or rehearsed.
-import ./act { Move, Refusal, Troupe }
+import ./act { Act, Move, Refusal, Troupe }
 import ./commands { CardNumber }
 import ./deduction { Step }
 import ./drawing
@@ -37,6 +37,8 @@ pub fn announce(mover: Troupe, move: Move, steps: [Step], mood: Mood) -> List<Te
   news = narration.clause(deduction.found_by(steps), mood)
   [headline, "{lead_in} {news}:"] + narration.narrate(steps)
 }
+
+pub fn score(act: Act) -> Text { "Red {act.points(:red)}, Blue {act.points(:blue)}" }
 
 // A real move is refused to the person who typed it. A rehearsed one may be either side's, and its
 // card may be gone from the rehearsal's hand while it's still in the real one.
