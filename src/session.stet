@@ -2,20 +2,17 @@
 import ./act { Deal, Move, Refusal, Troupe }
 import ./advice
 import ./coach
-import ./commands { CardNumber, Command, TypedMove }
-import ./deduction { Step }
-import ./drawing
+import ./commands { Command, TypedMove }
 import ./duel { Duel, Player, Turn }
 import ./explained_duel { ExplainedDuel }
 import ./help
 import ./lineup { Lineup }
 import ./narration
-import ./puppets { Fact, Nose, Seat, name_of }
 import ./rehearsals
 import ./rival { Level }
-import ./soundness { all_conclusions, is_sound }
-import ./stage { Stage, can_all_stand }
-import ./wording { act_is_over }
+import ./screen
+import ./stage { can_all_stand }
+import ./wording
 
 type UndoRefusal = act_is_over | no_move | already_undone(Troupe) | point_was_won
 
@@ -46,8 +43,7 @@ pub fn Session.new(seed: Int, computer: Level?) -> Session {
   var session = Session { seed, computer, current: ExplainedDuel.new(Deal.shuffled(seed)) }
   session.say("THE PUPPETS WHO LIE")
   session.say_lines(help.lines())
-  session.say("")
-  session.say(session.how_to_replay())
+  session.say_paragraph([session.how_to_replay()])
   session.begin_act()
   session
 }
@@ -67,11 +63,7 @@ pub fn Session.respond(edit self, line: Str) {
     @current.duel.total(player) >= (old @current.duel).total(player)
   }
 
-  command = commands.parse(line) catch mistake {
-    @say(mistake.advice)
-    @prompt()
-    return
-  }
+  command = commands.parse(line) catch mistake { return @answer([mistake.advice]) }
 
   @obey(command)
 }
@@ -111,22 +103,10 @@ fn Session.obey(edit self, command: Command) {
   match command {
     :move(typed) => @attempt(typed)
     :undo => @attempt_undo()
-    :rehearse(moves) => {
-      @say_lines(rehearsals.rehearse(@current, moves))
-      @prompt()
-    }
-    :hint => {
-      @say_hint()
-      @prompt()
-    }
-    :why(seat) => {
-      @say_why(seat)
-      @prompt()
-    }
-    :ways => {
-      @say_ways()
-      @prompt()
-    }
+    :rehearse(moves) => @answer(rehearsals.rehearse(@current, moves))
+    :hint => @give_hint()
+    :why(seat) => @answer(screen.why(@current, seat))
+    :ways => @answer(screen.ways(@current.duel.act.stage))
     :next if @current.duel.is_at_interval() => {
       @current.begin_second_act()
       @checkpoint = none
@@ -135,18 +115,13 @@ fn Session.obey(edit self, command: Command) {
     }
     :next => @prompt()
     :stage => @show_position()
-    :help => {
-      @say_lines(help.lines())
-      @prompt()
-    }
+    :help => @answer(help.lines())
     :quit => @quit()
   }
 }
 
 fn Session.begin_act(edit self) {
-  @say("")
-  @say("=== Act {@current.duel.act_number()} of 2 ===")
-  @say("Red ({@name_of_troupe(:red)}) leads against Blue ({@name_of_troupe(:blue)}).")
+  @say_paragraph(screen.act_heading(@current.duel, @lineup()))
   @let_computer_move()
   @show_position()
 }
@@ -224,7 +199,7 @@ fn Session.attempt_undo(edit self) {
 
   undone = @undo() catch refusal {
     @say(match refusal {
-      :act_is_over => act_is_over
+      :act_is_over => wording.act_is_over
       :no_move => "There's no move to undo."
       :already_undone(troupe) => "{troupe.title} has already undone a move in this act."
       :point_was_won => "That move led to a point, and a point is never taken back."
@@ -289,94 +264,33 @@ fn Session.play(edit self, move: Move) {
   @say_paragraph(wording.announce(mover, move, steps, :real))
 }
 
-fn Session.say_hint(edit self) {
-  if @current.duel.act.is_over() { return @say(act_is_over) }
-  @say_lines(advice.hint(@current.duel, coach.hint(@current.duel), @lineup()))
+fn Session.give_hint(edit self) {
+  if @current.duel.act.is_over() { return @answer([wording.act_is_over]) }
   @hinted_turns.push_unique(@current.duel.current_turn())
-}
-
-fn Session.say_why(edit self, seat: Seat) {
-  if @current.duel.act.stage.verdict(seat) is some(nose) {
-    fact = Fact { seat, nose }
-    @say("Here's why {narration.clause([fact])}:")
-    @say_lines(
-      narration.narrate(deduction.explain_nose(@current.duel.act.stage, @current.argument, fact))
-    )
-    return
-  }
-
-  @say("{name_of(seat)} is undecided, since both of these are consistent:")
-  for nose in Nose.all {
-    example =
-      @current.duel.act.stage.example(seat, nose) else panic("an undecided nose can go either way")
-    @say("  - {narration.clause(puppets.facts_of(example))}.")
-  }
-}
-
-fn Session.say_ways(edit self) {
-  ways = @current.duel.act.stage.consistent_assignments()
-  count = ways.size.with_noun("consistent assignment", "consistent assignments")
-  @say("{count}, from Ada to Fay (H is honest, L is lying):")
-  @say_lines(drawing.assignments(ways))
+  @answer(advice.hint(@current.duel, coach.hint(@current.duel), @lineup()))
 }
 
 fn Session.show_position(edit self) {
-  @say("")
-  @say_lines(drawing.row_of_puppets(@current.duel.act.stage))
-  if not @current.duel.act.stage.statements.is_empty() {
-    @say("")
-    @say_lines(drawing.speeches(@current.duel.act.stage.statements))
-  }
-
-  @say("")
-  @say(
-    "This act: {wording.score(@current.duel.act)}. "
-      + "In all: {@name(:one)} {@current.duel.total(:one)}, {@name(:two)} {@current.duel.total(:two)}."
-  )
-  if not @current.duel.act.is_over() {
-    @show_hand(@current.duel.act.turn().rival())
-    @show_hand(@current.duel.act.turn())
-  }
-
+  @say_paragraph(screen.position(@current.duel, @lineup()))
   if not @current.duel.is_over() { return @prompt() }
   @say_lines(advice.review(coach.review(@current.duel), @hinted_turns, @lineup()))
-  @say_result()
-}
-
-fn Session.show_hand(edit self, troupe: Troupe) {
-  @say("{troupe.title}'s cards ({@name_of_troupe(troupe)}):")
-  @say_lines(drawing.hand(@current.duel.deal, @current.duel.act, troupe))
-}
-
-fn Session.prompt(edit self) {
-  mover = @current.duel.act.turn()
-  if @current.duel.is_at_interval() {
-    @say("That's the end of act 1. Press Enter to change sides.")
-  } else if @current.duel.act.hand(mover).all(card => @current.duel.act.can_burn(card)) {
-    @say("No puppet can take any of your cards, {mover.title}. Which will you burn?")
-  } else {
-    @say("Your move, {mover.title}?")
-  }
-}
-
-fn Session.say_result(edit self) {
-  @say(match @current.duel.leader() {
-    some(winner) => "The curtain falls, and the duel goes to {@name(winner)}!"
-    none => "The curtain falls on a draw."
-  })
-
+  @say(screen.outcome(@current.duel, @lineup()))
   @say(@how_to_replay())
 }
+
+// Says these lines, and then asks for the next command.
+fn Session.answer(edit self, take lines: List<Text>) {
+  @say_lines(lines)
+  @prompt()
+}
+
+fn Session.prompt(edit self) { @say(screen.prompt(@current.duel)) }
 
 fn Session.how_to_replay(self) -> Text { "To play this deal again, use --seed {@seed}." }
 
 fn Session.lineup(self) -> Lineup {
   if @computer is none { :two_people } else { :against_computer }
 }
-
-fn Session.name(self, player: Player) -> Str { @lineup().name_of(player) }
-
-fn Session.name_of_troupe(self, troupe: Troupe) -> Text { @name(@current.duel.player_of(troupe)) }
 
 fn Session.say(edit self, line: Str) { @output.push(line) }
 

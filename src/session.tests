@@ -1,8 +1,8 @@
 import random
 import ./helpers { almost_drawn, opening, sample_seed }
-import ./puppets { seat_count }
+import ./puppets { name_of, seat_count }
 import ./shortest { steps_in }
-import ./typing { Typist, all_moves, all_whys, headlines, review_in }
+import ./typing { Typist, all_moves, all_whys, review_in }
 
 // A session for two people, on a deal that needn't come from any seed.
 pub fn session_with(deal: Deal) -> Session {
