@@ -1,4 +1,6 @@
 // The conversation with the players: each line that's typed gets some lines in reply.
+part oops
+
 import ./act { Deal, Move, Refusal, Troupe }
 import ./advice
 import ./coach
@@ -14,8 +16,6 @@ import ./screen
 import ./stage { can_all_stand }
 import ./wording
 
-type UndoRefusal = act_is_over | no_move | already_undone(Troupe) | point_was_won
-
 pub type Session {
   seed: Int,
   computer: Level?,  // It's player two, unless two people are playing.
@@ -28,14 +28,6 @@ pub type Session {
 }
   // An `oops` only ever goes back to an earlier turn of this act.
   claim if @checkpoint is some(before) { comes_before(before.duel, @current.duel) }
-
-spec fn comes_before(earlier: Duel, later: Duel) -> Bool {
-  earlier.deal == later.deal
-    and earlier.first_act == later.first_act
-    and earlier.first_moves == later.first_moves
-    and earlier.moves.size < later.moves.size
-    and earlier.moves == later.moves[..earlier.moves.size]
-}
 
 pub fn Session.new(seed: Int, computer: Level?) -> Session {
   claim result.checkpoint is none and result.have_undone.is_empty()
@@ -59,12 +51,9 @@ pub fn Session.respond(edit self, line: Str) {
   claim if commands.parse(line) fails { only_spoke(self, old self) }
 
   // Nothing that's typed takes back a point.
-  claim every player: Player {
-    @current.duel.total(player) >= (old @current.duel).total(player)
-  }
+  claim no_total_fell(self, old self)
 
   command = commands.parse(line) catch mistake { return @answer([mistake.advice]) }
-
   @obey(command)
 }
 
@@ -96,9 +85,7 @@ fn Session.obey(edit self, command: Command) {
     @checkpoint is none and @have_undone.is_empty()
   }
 
-  claim every player: Player {
-    @current.duel.total(player) >= (old @current.duel).total(player)
-  }
+  claim no_total_fell(self, old self)
 
   match command {
     :move(typed) => @attempt(typed)
@@ -145,11 +132,15 @@ spec fn only_spoke(now: Session, then: Session) -> Bool {
   identical(now, Session { ..then, output: now.output })
 }
 
+spec fn no_total_fell(now: Session, then: Session) -> Bool {
+  every player: Player {
+    now.current.duel.total(player) >= then.current.duel.total(player)
+  }
+}
+
 fn Session.attempt(edit self, typed: TypedMove) {
   claim is_after_move(self, old self, typed)
-  claim every player: Player {
-    @current.duel.total(player) >= (old @current.duel).total(player)
-  }
+  claim no_total_fell(self, old self)
 
   move = typed.move_in(@current.duel)
   before = @current
@@ -173,80 +164,11 @@ fn Session.attempt(edit self, typed: TypedMove) {
   @show_position()
 }
 
-// An `oops` brings back the position that was kept and spends the mover's, or changes nothing.
-spec fn is_after_oops(now: Session, then: Session) -> Bool {
-  kept = then.checkpoint else return only_spoke(now, then)
-  mover = kept.duel.act.turn()
-  has_scored = any troupe: Troupe {
-    then.current.duel.act.points(troupe) > kept.duel.act.points(troupe)
-  }
-
-  if then.current.duel.act.is_over() or then.have_undone.has(mover) or has_scored {
-    return only_spoke(now, then)
-  }
-
-  now.have_undone == then.have_undone + [mover] and identical(now, Session {
-    ..then,
-    current: kept,
-    checkpoint: none,
-    have_undone: now.have_undone,
-    output: now.output,
-  })
-}
-
-fn Session.attempt_undo(edit self) {
-  claim is_after_oops(self, old self)
-
-  undone = @undo() catch refusal {
-    @say(match refusal {
-      :act_is_over => wording.act_is_over
-      :no_move => "There's no move to undo."
-      :already_undone(troupe) => "{troupe.title} has already undone a move in this act."
-      :point_was_won => "That move led to a point, and a point is never taken back."
-    })
-
-    @prompt()
-    return
-  }
-
-  mover = @current.duel.act.turn()
-  for at, move in reverse undone {
-    troupe = if at == 0 { mover } else { mover.rival() }
-    @say("{troupe.title} picks up \"{move.card().words}.\"")
-  }
-
-  @show_position()
-}
-
-// Returns the person's move and any reply by the computer, or fails with an UndoRefusal.
-fn Session.undo(edit self) -> List<Move> {
-  // The cards that are picked up are those of just the moves that the duel forgets.
-  claim if succeeds { @current.duel.moves + result == old @current.duel.moves }
-
-  if @current.duel.act.is_over() { fail UndoRefusal.act_is_over }
-  before = @checkpoint else fail UndoRefusal.no_move
-  mover = before.duel.act.turn()
-  if @have_undone.has(mover) { fail UndoRefusal.already_undone(mover) }
-  if Player.all.any(player => before.duel.total(player) < @current.duel.total(player)) {
-    fail UndoRefusal.point_was_won
-  }
-
-  undone = copy @current.duel.moves[before.duel.moves.size..]
-  @current = before
-  @checkpoint = none
-  @have_undone.push(mover)
-  undone
-}
-
 fn Session.let_computer_move(edit self) {
-  claim every player: Player {
-    @current.duel.total(player) >= (old @current.duel).total(player)
-  }
+  claim no_total_fell(self, old self)
 
   level = @computer else return
-  if @current.duel.act.is_over() or @current.duel.player_of(@current.duel.act.turn()) == :one {
-    return
-  }
+  if @current.duel.act.is_over() or @current.duel.current_turn().player() == :one { return }
 
   @play(rival.choose(@current.duel.act, level, @seed)) catch _ {
     panic("the computer's move was refused")
@@ -255,9 +177,7 @@ fn Session.let_computer_move(edit self) {
 
 fn Session.play(edit self, move: Move) {
   claim if fails Refusal.contradiction(culprits) { not can_all_stand(culprits) }
-  claim every player: Player {
-    @current.duel.total(player) >= (old @current.duel).total(player)
-  }
+  claim no_total_fell(self, old self)
 
   mover = @current.duel.act.turn()
   steps = @current.play(move)
