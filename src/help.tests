@@ -25,7 +25,7 @@ test "a question mark prints just what help does" {
   expect typist.reply_to("?") == typist.reply_to("help")
 }
 
-test "the opening screen and the help both list try, hint and oops" {
+test "the opening screen and the help both list try, hint and oops, and fit the page" {
   for printed in screens_with_rules(12) {
     expect printed.any(line => line.starts_with("  try "))
     expect printed.any(line => line.starts_with("  hint "))
@@ -34,7 +34,7 @@ test "the opening screen and the help both list try, hint and oops" {
   }
 }
 
-test "the opening screen and the help both say that the ends of the row don't meet" {
+test "the ends of the row don't meet, as the opening screen and the help both say" {
   rule = "The ends of the row don't meet, so Ada can't take a card that speaks of her left, "
     + "nor Fay one that speaks of her right."
   for printed in screens_with_rules(27) { expect printed.join(" ").contains(rule) }

@@ -201,7 +201,7 @@ fn really_played(start: Typist, moves: [Text]) -> List<Text> {
   lines
 }
 
-test "a rehearsal tells what its moves really do" (seed: Int) {
+test "a rehearsal tells what its moves really do, fits the page and never says you" (seed: Int) {
   var typist = Typist.new(seed, none), rng = random.new(seed)
   while not typist.session.is_finished() {
     moves = draw_moves(typist, edit rng)
