@@ -1,7 +1,8 @@
 // A duel, with the reasons that have been given for its forced noses.
 import ./act { Deal, Move, Refusal }
-import ./deduction { Step }
+import ./arguments { Step }
 import ./duel { Duel, Player }
+import ./explanations
 import ./puppets { Fact }
 import ./soundness { all_conclusions, is_sound }
 import ./stage { Stage, can_all_stand }
@@ -25,8 +26,8 @@ pub fn ExplainedDuel.play(edit self, move: Move) -> List<Step> {
 
   spec before = @duel.act.stage.statements
   @duel.play(move)
-  explained = deduction.found_by(@argument)
-  steps = deduction.explain_forced(@duel.act.stage, explained)
+  explained = arguments.found_by(@argument)
+  steps = explanations.explain_forced(@duel.act.stage, explained)
   proof soundness.still_sound(@argument, before, [], @duel.act.stage.statements, [])
   proof soundness.joined(@argument, steps, @duel.act.stage.statements, [])
   @argument.extend(steps)

@@ -1,7 +1,7 @@
 // Ways for tests to set a stage, and some deals and duels that several files use.
 import ./act { Deal }
 import ./cards { Card, Statement }
-import ./puppets { Seat }
+import ./puppets { Fact, Seat }
 import ./stage { Stage }
 
 pub const ada = 0
@@ -12,6 +12,10 @@ pub const eli = 4
 pub const fay = 5
 
 pub fn says(speaker: Seat, card: Card) -> Statement { Statement { speaker, card } }
+
+pub fn honest(seat: Seat) -> Fact { Fact { seat, nose: :honest } }
+
+pub fn lying(seat: Seat) -> Fact { Fact { seat, nose: :lying } }
 
 pub fn stage_with(statements: [Statement]) -> Stage {
   var stage = Stage.new()

@@ -1,7 +1,7 @@
 // Puts arguments into English.
 import unicode/wrapping
+import ./arguments { Step }
 import ./cards { Statement }
-import ./deduction { Step }
 import ./puppets { Fact, Nose, name_of, seat_count }
 
 pub const page_width = 79

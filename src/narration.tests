@@ -1,7 +1,8 @@
+import ./explanations
 import ./helpers { ada, bo, cy, dot, eli, says, stage_with }
 
 fn why_forced(statements: [Statement]) -> List<Text> {
-  narrate(deduction.explain_forced(stage_with(statements), []))
+  narrate(explanations.explain_forced(stage_with(statements), []))
 }
 
 test "a supposition is followed to a clash, and then withdrawn" {

@@ -1,6 +1,6 @@
 // Reads an explanation as a doubting player would. It shares no code with narration.stet.
+import ./arguments { Step }
 import ./cards { Card, Statement }
-import ./deduction { Step }
 import ./puppets { Assignment, Fact, Nose, Seat, assignment_count, facts_of, nose_of }
 
 pub const names: List<Text> = ["Ada", "Bo", "Cy", "Dot", "Eli", "Fay"]

@@ -1,5 +1,5 @@
 // Looks ahead for the shortest argument that reaches some forced noses.
-part of deduction
+part of explanations
 
 // The noses that an argument has to reach, and all those that it could find on the way. It
 // remembers how many sentences are still needed from each thing that could be known.

@@ -1,9 +1,9 @@
 // What the players are shown of a duel as it stands.
 import ./act
-import ./deduction
 import ./drawing
 import ./duel { Duel }
 import ./explained_duel { ExplainedDuel }
+import ./explanations
 import ./lineup { Lineup }
 import ./narration
 import ./puppets { Fact, Nose, Seat, name_of }
@@ -60,7 +60,7 @@ pub fn why(explained: ExplainedDuel, seat: Seat) -> List<Text> {
   stage = explained.duel.act.stage
   if stage.verdict(seat) is some(nose) {
     fact = Fact { seat, nose }
-    steps = deduction.explain_nose(stage, explained.argument, fact)
+    steps = explanations.explain_nose(stage, explained.argument, fact)
     return ["Here's why {narration.clause([fact])}:"] + narration.narrate(steps)
   }
 

@@ -1,6 +1,6 @@
 // What it takes for an argument to be sound. Only claims use this, and none of it is built.
+import ./arguments { Step }
 import ./cards { Statement }
-import ./deduction { Step }
 import ./puppets { Assignment, Fact, all_hold }
 import ./stage { all_allow, is_among }
 

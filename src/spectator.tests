@@ -2,8 +2,8 @@
 // tally of its own. It shares only the deal and the cards' meanings with the game.
 import random
 import ./act { Act, Deal, Move }
+import ./arguments { Step }
 import ./cards { Card, Statement }
-import ./deduction { Step }
 import ./model { Model }
 import ./puppets { Assignment, Fact, Nose, Seat, assignment_count, nose_of, seat_count }
 import ./reader { blanks, check, names, quote, read_argument, read_clause, seat_of }

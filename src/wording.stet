@@ -1,8 +1,9 @@
 // Puts moves and their refusals into English, whether they're real or rehearsed.
 import ./act { Act, Move, Refusal, Troupe }
+import ./arguments { Step }
 import ./commands { CardNumber }
-import ./deduction { Step }
 import ./drawing
+import ./explanations
 import ./narration { Mood }
 import ./puppets { name_of }
 import ./stage { can_all_stand }
@@ -34,7 +35,7 @@ pub fn announce(mover: Troupe, move: Move, steps: [Step], mood: Mood) -> List<Te
   (form, nothing_new, lead_in) = phrases(mood)
   headline = "{mover.title} {action(move, form)}"
   if steps.is_empty() { return [headline, nothing_new] }
-  news = narration.clause(deduction.found_by(steps), mood)
+  news = narration.clause(arguments.found_by(steps), mood)
   [headline, "{lead_in} {news}:"] + narration.narrate(steps)
 }
 
@@ -64,7 +65,7 @@ pub fn refuse(refusal: Refusal, number: CardNumber, attempt: Attempt) -> List<Te
       ["Refused! No assignment of noses is consistent with:"]
         + drawing.speeches(culprits)
         + ["Here's why:"]
-        + narration.narrate(deduction.explain_conflict(culprits))
+        + narration.narrate(explanations.explain_conflict(culprits))
     }
   }
 }
