@@ -1,18 +1,20 @@
-// What an argument is made of, and how long it is.
+// An argument is a list of deductions. Its length is measured in steps, which are the items that
+// begin with "- " on the screen.
 import ./cards { Statement }
 import ./puppets { Fact }
 import ./soundness { all_conclusions, conclusions }
 import ./worlds { Worlds }
 
-// Each step quotes one statement, or counts the liars by two or three counting cards. It lists just
-// the known noses that it needs.
-pub type Step =
+// An inference or a clash is one step. It quotes one statement, or counts the liars by two or three
+// counting cards, and lists just the known noses that it needs. A refutation is a whole
+// supposition, with an argument of its own.
+pub type Deduction =
   | infer(quoted: List<Statement>, given: List<Fact>, found: List<Fact>)
   | clash(quoted: List<Statement>, given: List<Fact>)
-  | refute(supposed: Fact, steps: List<Step>)  // The steps end in a clash.
+  | refute(supposed: Fact, argument: List<Deduction>)  // The argument ends in a clash.
 
-// What's known after this step that wasn't before.
-pub fn Step.found(self) -> List<Fact> {
+// What's known after this deduction that wasn't before.
+pub fn Deduction.found(self) -> List<Fact> {
   claim result == conclusions(self)
 
   match self {
@@ -22,26 +24,32 @@ pub fn Step.found(self) -> List<Fact> {
   }
 }
 
-pub fn found_by(steps: [Step]) -> List<Fact> {
-  claim result == all_conclusions(steps)
+pub fn found_by(argument: [Deduction]) -> List<Fact> {
+  claim result == all_conclusions(argument)
 
-  steps.flat_map(step => step.found())
+  argument.flat_map(deduction => deduction.found())
 }
 
-pub fn Step.relies_on(self) -> List<Fact> {
+pub fn Deduction.relies_on(self) -> List<Fact> {
   claim result == soundness.cited(self)
 
   match self {
     :infer(_, given, _) | :clash(_, given) => given
-    :refute(_, steps) => steps.flat_map(step => step.relies_on())
+    :refute(_, argument) => argument.flat_map(deduction => deduction.relies_on())
   }
 }
 
-// The number of sentences that begin a line, where a supposition takes one to make and one to end.
-pub fn length_of(steps: [Step]) -> Int {
-  steps.sum(step => if step is :refute(_, inner) { 2 + length_of(inner) } else { 1 })
+// "Suppose" and "That's impossible" are a step each.
+pub const supposition_steps = 2
+
+pub fn step_count(argument: [Deduction]) -> Int {
+  argument.sum(deduction => if deduction is :refute(_, inner) {
+    supposition_steps + step_count(inner)
+  } else {
+    1
+  })
 }
 
-pub spec fn Step.gets_further(self, known: Worlds) -> Bool {
+pub spec fn Deduction.gets_further(self, known: Worlds) -> Bool {
   self is :clash(_, _) or any fact in conclusions(self) { not known.agree_on(fact) }
 }

@@ -1,5 +1,5 @@
 // What a person can see at once from one card, or by counting with two or three.
-import ./arguments { Step }
+import ./arguments { Deduction }
 import ./cards { Card, Statement }
 import ./puppets { Assignment, Fact, Nose, all_hold }
 import ./soundness { are_countable, conclusions }
@@ -100,16 +100,16 @@ pub fn Clue.read(self, known: Worlds) -> Reading {
   if narrowed == known { :nothing_new } else { :narrows_to(narrowed) }
 }
 
-pub fn Clue.step(self, known: Worlds) -> Step? {
+pub fn Clue.deduce(self, known: Worlds) -> Deduction? {
   proved require known.is_list_of_facts()
 
-  claim if result is some(step) { soundness.follows_from(step, @quoted, known.facts()) }
-  claim if result is some(step) {
-    any world: Assignment { known.has(world) and all_hold(conclusions(step), world) }
+  claim if result is some(deduction) { soundness.follows_from(deduction, @quoted, known.facts()) }
+  claim if result is some(deduction) {
+    any world: Assignment { known.has(world) and all_hold(conclusions(deduction), world) }
   }
 
   claim (result is none) == (@read(known) == :nothing_new)
-  claim if result is some(step) { step.gets_further(known) }
+  claim if result is some(deduction) { deduction.gets_further(known) }
 
   match @read(known) {
     :nothing_new => none

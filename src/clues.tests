@@ -29,13 +29,15 @@ test "each step that any card can ever give says in English just what it means" 
   for speaker in 0..seat_count {
     if not card.fits(speaker) { continue }
     clue = Clue.new([says(speaker, card)])
-    var steps = List<Step>()
+    var deductions = List<Deduction>()
     for known in states {
-      if clue.step(known) is some(step) { steps.push_unique(step) }
+      if clue.deduce(known) is some(deduction) { deductions.push_unique(deduction) }
     }
 
-    expect not steps.is_empty()
-    for step in steps { expect read_argument(narration.narrate([step])) == [step] }
+    expect not deductions.is_empty()
+    for deduction in deductions {
+      expect read_argument(narration.narrate([deduction])) == [deduction]
+    }
   }
 }
 
@@ -46,13 +48,15 @@ test "each step that counting cards can ever give says in English just what it m
   expect groups.map(group => group.size) == [2, 2, 2, 3]
   for group in groups {
     clue = Clue.new(group)
-    var steps = List<Step>()
+    var deductions = List<Deduction>()
     for known in states {
-      if clue.step(known) is some(step) { steps.push_unique(step) }
+      if clue.deduce(known) is some(deduction) { deductions.push_unique(deduction) }
     }
 
-    expect not steps.is_empty()
-    for step in steps { expect read_argument(narration.narrate([step])) == [step] }
+    expect not deductions.is_empty()
+    for deduction in deductions {
+      expect read_argument(narration.narrate([deduction])) == [deduction]
+    }
   }
 }
 

@@ -1,7 +1,7 @@
 // Finds the shortest argument, in steps that a person would take, for what the referee has decided.
 part routes
 
-import ./arguments { Step, length_of }
+import ./arguments { Deduction, step_count }
 import ./cards { Statement }
 import ./clues { Clue, are_clues_in, clues_in }
 import ./puppets { Assignment, Fact, all_hold, assignment_count, nose_of, seat_count }
@@ -11,50 +11,57 @@ import ./worlds { Worlds }
 
 // Argues from nothing to one forced nose, by the steps that first found it unless there's a
 // shorter way.
-pub fn explain_nose(stage: Stage, argument: [Step], fact: Fact) -> List<Step> {
+pub fn explain_nose(stage: Stage, argument: [Deduction], fact: Fact) -> List<Deduction> {
   proved require is_sound(argument, stage.statements, []) and all_conclusions(argument).has(fact)
   proved require stage.forces(fact.seat, fact.nose)
 
   claim is_sound(result, stage.statements, []) and all_conclusions(result).has(fact)
 
-  recalled = steps_behind(argument, fact, proof_only(stage.statements))
+  recalled = part_behind(argument, fact, proof_only(stage.statements))
   fresh = argue(stage, [], [fact])
-  if length_of(fresh) < length_of(recalled) { fresh } else { recalled }
+  if step_count(fresh) < step_count(recalled) { fresh } else { recalled }
 }
 
 // The part of an argument that leads to one fact.
-fn steps_behind(
-  argument: [Step],
+fn part_behind(
+  argument: [Deduction],
   fact: Fact,
   statements: ProofOnly<List<Statement>>,
-) -> List<Step> {
+) -> List<Deduction> {
   proved require is_sound(argument, statements, []) and all_conclusions(argument).has(fact)
 
   claim is_sound(result, statements, []) and all_conclusions(result).has(fact)
 
-  var wanted: List<Fact> = [fact], steps = List<Step>()
-  for at, step in reverse argument {
-    invariant is_sound(steps, statements, wanted_from(argument[..at], wanted))
-    invariant wanted_from(argument[..at], wanted).has(fact) or all_conclusions(steps).has(fact)
+  var wanted: List<Fact> = [fact], kept = List<Deduction>()
+  for at, deduction in reverse argument {
+    invariant is_sound(kept, statements, wanted_from(argument[..at], wanted))
+    invariant wanted_from(argument[..at], wanted).has(fact) or all_conclusions(kept).has(fact)
 
     spec owed = wanted_from(argument[..at + 1], wanted)
-    prove all_conclusions(argument[..at + 1]) == all_conclusions(argument[..at]) + conclusions(step)
-    if step.found().any(found => wanted.has(found)) {
-      wanted.append(step.relies_on())
+    prove all_conclusions(argument[..at + 1])
+      == all_conclusions(argument[..at]) + conclusions(deduction)
+    if deduction.found().any(found => wanted.has(found)) {
+      wanted.append(deduction.relies_on())
       spec known = wanted_from(argument[..at], wanted)
       proof soundness.needs_only_what_it_cites(
-        step,
+        deduction,
         statements,
         all_conclusions(argument[..at]),
         known,
       )
-      proof soundness.still_sound(steps, statements, owed, statements, known + conclusions(step))
-      proof soundness.one_more_step([], statements, known, step, known)
-      proof soundness.joined([step], steps, statements, known)
-      steps.insert(0, step)
+      proof soundness.still_sound(
+        kept,
+        statements,
+        owed,
+        statements,
+        known + conclusions(deduction),
+      )
+      proof soundness.one_more_deduction([], statements, known, deduction, known)
+      proof soundness.joined([deduction], kept, statements, known)
+      kept.insert(0, deduction)
     } else {
       proof soundness.still_sound(
-        steps,
+        kept,
         statements,
         owed,
         statements,
@@ -63,19 +70,19 @@ fn steps_behind(
     }
   }
 
-  steps
+  kept
 }
 
-spec fn wanted_from(steps: [Step], wanted: [Fact]) -> [Fact] {
+spec fn wanted_from(argument: [Deduction], wanted: [Fact]) -> [Fact] {
   claim every fact: Fact {
-    result.has(fact) == (all_conclusions(steps).has(fact) and wanted.has(fact))
+    result.has(fact) == (all_conclusions(argument).has(fact) and wanted.has(fact))
   }
 
-  all_conclusions(steps).filter(fact => wanted.has(fact))
+  all_conclusions(argument).filter(fact => wanted.has(fact))
 }
 
 // Argues from the noses that are already explained to all the others that the stage forces.
-pub fn explain_forced(stage: Stage, explained: [Fact]) -> List<Step> {
+pub fn explain_forced(stage: Stage, explained: [Fact]) -> List<Deduction> {
   proved require every fact in explained { stage.forces(fact.seat, fact.nose) }
 
   claim terminates
@@ -89,7 +96,7 @@ pub fn explain_forced(stage: Stage, explained: [Fact]) -> List<Step> {
 }
 
 // Argues from the noses that are already explained until it has all those that are wanted.
-fn argue(stage: Stage, explained: [Fact], wanted: [Fact]) -> List<Step> {
+fn argue(stage: Stage, explained: [Fact], wanted: [Fact]) -> List<Deduction> {
   proved require every fact in explained { stage.forces(fact.seat, fact.nose) }
   proved require every fact in wanted { stage.forces(fact.seat, fact.nose) }
 
@@ -101,39 +108,45 @@ fn argue(stage: Stage, explained: [Fact], wanted: [Fact]) -> List<Step> {
 
   var search = Search.new(stage.statements)
   var known = worlds.given(explained)
-  var steps = List<Step>()
+  var argument = List<Deduction>()
   var goal = Goal { wanted, forced: forced_facts(stage) }
 
   // Without this, the proof takes a long search.
   proof forced_noses_are_possible(stage, explained, known)
   while not goal.is_reached(known) {
     decreases known.count()
-    invariant is_sound(steps, stage.statements, explained) and known.is_list_of_facts()
+    invariant is_sound(argument, stage.statements, explained) and known.is_list_of_facts()
     invariant every world: Assignment {
       if is_consistent(stage.statements, world) { known.has(world) }
     }
 
     invariant every fact: Fact {
-      known.agree_on(fact) == (explained.has(fact) or all_conclusions(steps).has(fact))
+      known.agree_on(fact) == (explained.has(fact) or all_conclusions(argument).has(fact))
     }
 
-    step = search.step_toward(edit goal, known)
-    proof soundness.one_more_step(steps, stage.statements, explained, step, known.facts())
+    deduction = search.deduce_toward(edit goal, known)
+    proof soundness.one_more_deduction(
+      argument,
+      stage.statements,
+      explained,
+      deduction,
+      known.facts(),
+    )
     prove every world: Assignment {
       if is_consistent(stage.statements, world) {
-        all_hold(conclusions(step), world) and step is not :clash(_, _)
+        all_hold(conclusions(deduction), world) and deduction is not :clash(_, _)
       }
     } by {
-      soundness.never_misleads(steps + [step], stage.statements, explained, world)
+      soundness.never_misleads(argument + [deduction], stage.statements, explained, world)
     }
 
-    known = learn(known, step.found())
-    steps.push(step)
+    known = learn(known, deduction.found())
+    argument.push(deduction)
   }
 
   // Each wanted puppet's nose is known, and it can't be the wrong one.
   proof forced_noses_are_possible(stage, wanted, known)
-  steps
+  argument
 }
 
 // The stage has a consistent assignment, so whatever keeps all of those keeps one with these noses.
@@ -148,7 +161,7 @@ proof fn forced_noses_are_possible(stage: Stage, facts: [Fact], known: Worlds) {
 }
 
 // Argues from nothing to a clash.
-pub fn explain_conflict(statements: [Statement]) -> List<Step> {
+pub fn explain_conflict(statements: [Statement]) -> List<Deduction> {
   proved require not can_all_stand(statements)
 
   claim terminates
@@ -156,9 +169,9 @@ pub fn explain_conflict(statements: [Statement]) -> List<Step> {
   claim is_sound(result, statements, []) and ends_in_clash(result)
 
   var search = Search.new(statements)
-  steps = search.steps_to_clash(worlds.given([]))
-  proof soundness.still_sound(steps, search.statements, worlds.given([]).facts(), statements, [])
-  steps
+  argument = search.argue_to_clash(worlds.given([]))
+  proof soundness.still_sound(argument, search.statements, worlds.given([]).facts(), statements, [])
+  argument
 }
 
 // What's known once these facts are too.
@@ -236,7 +249,7 @@ fn Search.new(statements: [Statement]) -> Search {
   Search { statements: proof_only(statements), clues: clues_in(statements) }
 }
 
-fn Search.take_step(edit self, known: Worlds, tactic: Tactic) -> Step {
+fn Search.carry_out(edit self, known: Worlds, tactic: Tactic) -> Deduction {
   proved require known.is_list_of_facts() and tactic.works(@statements, @clues, known)
   decreases (known.count(), 1)
 
@@ -245,13 +258,13 @@ fn Search.take_step(edit self, known: Worlds, tactic: Tactic) -> Step {
   claim any world: Assignment { known.has(world) and all_hold(conclusions(result), world) }
 
   match tactic {
-    :use_clue(clue) => clue.step(known) else panic("a plan only uses a clue that helps")
+    :use_clue(clue) => clue.deduce(known) else panic("a plan only uses a clue that helps")
     :suppose(fact) => @refute(known, fact)
   }
 }
 
 // Supposes a nose, and argues from it to a clash.
-fn Search.refute(edit self, known: Worlds, supposed: Fact) -> Step {
+fn Search.refute(edit self, known: Worlds, supposed: Fact) -> Deduction {
   proved require known.is_list_of_facts() and known.is_open(supposed.seat)
   proved require rules_out(@statements, known.assuming(supposed))
   decreases (known.count(), 0)
@@ -264,41 +277,47 @@ fn Search.refute(edit self, known: Worlds, supposed: Fact) -> Step {
   supposing = known.assuming(supposed)
   proof worlds.learning(known, [supposed], supposing)
   proof worlds.splitting(known, supposed.seat)
-  steps = @steps_to_clash(supposing)
+  argument = @argue_to_clash(supposing)
   proof soundness.still_sound(
-    steps,
+    argument,
     @statements,
     supposing.facts(),
     @statements,
     known.facts() + [supposed],
   )
-  :refute(supposed, steps)
+  :refute(supposed, argument)
 }
 
-fn Search.steps_to_clash(edit self, start: Worlds) -> List<Step> {
+fn Search.argue_to_clash(edit self, start: Worlds) -> List<Deduction> {
   proved require start.is_list_of_facts() and rules_out(@statements, start)
   decreases (start.count(), 2)
 
   claim @statements == old @statements and @clues == old @clues
   claim is_sound(result, @statements, start.facts()) and ends_in_clash(result)
 
-  var known = start, steps = List<Step>()
-  while steps.last() is not some(:clash(_, _)) {
-    decreases if ends_in_clash(steps) { 0 } else { 1 + known.count() }
+  var known = start, argument = List<Deduction>()
+  while argument.last() is not some(:clash(_, _)) {
+    decreases if ends_in_clash(argument) { 0 } else { 1 + known.count() }
 
     // There's still a clash to be found.
     invariant known.count() <= start.count() and rules_out(@statements, known)
     invariant every fact: Fact {
-      known.agree_on(fact) == (start.agree_on(fact) or all_conclusions(steps).has(fact))
+      known.agree_on(fact) == (start.agree_on(fact) or all_conclusions(argument).has(fact))
     }
 
-    step = @take_step(known, @plan(known).tactic)
-    proof soundness.one_more_step(steps, @statements, start.facts(), step, known.facts())
-    known = learn(known, step.found())
-    steps.push(step)
+    deduction = @carry_out(known, @plan(known).tactic)
+    proof soundness.one_more_deduction(
+      argument,
+      @statements,
+      start.facts(),
+      deduction,
+      known.facts(),
+    )
+    known = learn(known, deduction.found())
+    argument.push(deduction)
   }
 
-  steps
+  argument
 }
 
 fn Search.plan(edit self, known: Worlds) -> Plan {

@@ -1,5 +1,5 @@
 import random
-import ./arguments { Step, found_by }
+import ./arguments { Deduction, found_by }
 import ./cards { Card }
 import ./conflicts
 import ./helpers { ada, bo, cy, eli, fay, honest, lying, says, stage_with }
@@ -12,37 +12,37 @@ import ./shortest { fewest_to_clash, fewest_to_find, steps_in }
 type Offers = List<(Seat, Card)> where it.size <= 40
 
 test "every forced nose and every refusal has a sound argument" (offers: Offers) {
-  var stage = Stage.new(), known = List<Fact>(), argument = List<Step>()
+  var stage = Stage.new(), known = List<Fact>(), argument = List<Deduction>()
   for (speaker, card) in offers {
     if not card.fits(speaker) { continue }
     statement = says(speaker, card)
     if stage.add(statement) {
-      steps = explain_forced(stage, known)
-      expect not check(steps, stage.statements, edit known)
-      expect read_argument(narration.narrate(steps)) == steps
-      argument.append(steps)
+      deductions = explain_forced(stage, known)
+      expect not check(deductions, stage.statements, edit known)
+      expect read_argument(narration.narrate(deductions)) == deductions
+      argument.append(deductions)
       for seat in 0..seat_count {
         expect known.first_where(fact => fact.seat == seat)?.nose == stage.verdict(seat)
       }
     } else {
       culprits = conflicts.culprits(stage.statements + [statement])
       var nothing = List<Fact>()
-      steps = explain_conflict(culprits)
-      expect check(steps, culprits, edit nothing)
-      expect read_argument(narration.narrate(steps)) == steps
+      deductions = explain_conflict(culprits)
+      expect check(deductions, culprits, edit nothing)
+      expect read_argument(narration.narrate(deductions)) == deductions
     }
   }
 
   // The steps behind one nose stand by themselves.
   for fact in known {
     var found = List<Fact>()
-    steps = explain_nose(stage, argument, fact)
-    expect not check(steps, stage.statements, edit found)
+    deductions = explain_nose(stage, argument, fact)
+    expect not check(deductions, stage.statements, edit found)
     expect found.has(fact)
   }
 }
 
-fn bullets(steps: [Step]) -> Int { steps_in(narration.narrate(steps)).size }
+fn printed_steps(deductions: [Deduction]) -> Int { steps_in(narration.narrate(deductions)).size }
 
 test "every argument is as short as can be, however many counting cards there are" (seed: Int) {
   var rng = random.new(seed), deck = Card.all.filter(card => not card.is_counting())
@@ -58,25 +58,25 @@ test "every argument is as short as can be, however many counting cards there ar
 
 // Offers each card to a random puppet.
 fn expect_shortest_arguments(hands: [Card], edit rng: random.Rng) {
-  var stage = Stage.new(), argument = List<Step>()
+  var stage = Stage.new(), argument = List<Deduction>()
   for card in hands {
     speaker = rng.below(seat_count)
     if not card.fits(speaker) { continue }
     if not stage.add(says(speaker, card)) {
       culprits = conflicts.culprits(stage.statements + [says(speaker, card)])
-      expect bullets(explain_conflict(culprits)) == fewest_to_clash(culprits)
+      expect printed_steps(explain_conflict(culprits)) == fewest_to_clash(culprits)
       continue
     }
 
     before = found_by(argument)
-    steps = explain_forced(stage, before)
-    argument.extend(steps)
-    expect bullets(steps) == fewest_to_find(found_by(argument), stage.statements, before)
+    deductions = explain_forced(stage, before)
+    argument.extend(deductions)
+    expect printed_steps(deductions) == fewest_to_find(found_by(argument), stage.statements, before)
     for fact in found_by(argument) {
       why = explain_nose(stage, argument, fact)
-      expect bullets(why) == fewest_to_find([fact], stage.statements, [])
-      first_given = steps_behind(argument, fact, proof_only(stage.statements))
-      expect why == first_given or bullets(why) < bullets(first_given)
+      expect printed_steps(why) == fewest_to_find([fact], stage.statements, [])
+      first_given = part_behind(argument, fact, proof_only(stage.statements))
+      expect why == first_given or printed_steps(why) < printed_steps(first_given)
       var found = List<Fact>()
       expect not check(read_argument(narration.narrate(why)), stage.statements, edit found)
       expect found.has(fact)
@@ -91,14 +91,14 @@ test "an easy step is passed over if it leads away from a count" {
     says(eli, :half_lie),
     says(bo, :both_lie),
   ])
-  steps = explain_forced(stage, [honest(ada), lying(eli), honest(fay)])
-  expect steps is [:infer([_], _, _), :infer([_, _], _, _)]
+  deductions = explain_forced(stage, [honest(ada), lying(eli), honest(fay)])
+  expect deductions is [:infer([_], _, _), :infer([_, _], _, _)]
 }
 
 test "why counts a card that came after the nose was found, if that's shorter" {
   var stage = stage_with([says(ada, :half_lie), says(ada, :all_right_lie)])
   argument = explain_forced(stage, [])
-  expect bullets(argument) == 4 and explain_nose(stage, argument, lying(ada)) == argument
+  expect printed_steps(argument) == 4 and explain_nose(stage, argument, lying(ada)) == argument
   expect stage.add(says(ada, :most_lie))
   expect explain_nose(stage, argument, lying(ada)) is [:refute(_, [:clash([_, _], _)])]
 }

@@ -1,28 +1,29 @@
 // Puts arguments into English.
 import unicode/wrapping
-import ./arguments { Step }
+import ./arguments { Deduction }
 import ./cards { Statement }
 import ./puppets { Fact, Nose, name_of, seat_count }
 
 pub const page_width = 79
 
 // Each step begins a line, and what's only supposed is indented further.
-pub fn narrate(steps: [Step], indent: Str = "  ") -> List<Text> {
+pub fn narrate(argument: [Deduction], indent: Str = "  ") -> List<Text> {
   var lines = List<Text>()
-  for step in steps {
-    match step {
+  for deduction in argument {
+    match deduction {
       :infer([statement], given, found) => {
-        lines.append(bullet(inference(statement, given, found), indent))
+        lines.append(step_lines(inference(statement, given, found), indent))
       }
       :infer(statements, given, found) => {
-        lines.append(bullet(counted_inference(statements, given, found), indent))
+        lines.append(step_lines(counted_inference(statements, given, found), indent))
       }
-      :clash([statement], given) => lines.append(bullet(clash(statement, given), indent))
-      :clash(statements, given) => lines.append(bullet(counted_clash(statements, given), indent))
+      :clash([statement], given) => lines.append(step_lines(clash(statement, given), indent))
+      :clash(statements, given) =>
+        lines.append(step_lines(counted_clash(statements, given), indent))
       :refute(supposed, inner) => {
-        lines.append(bullet("Suppose {clause([supposed])}.", indent))
+        lines.append(step_lines("Suppose {clause([supposed])}.", indent))
         lines.append(narrate(inner, "{indent}    "))
-        lines.append(bullet("That's impossible, so {clause(step.found())}.", indent))
+        lines.append(step_lines("That's impossible, so {clause(deduction.found())}.", indent))
       }
     }
   }
@@ -168,7 +169,7 @@ fn truth(nose: Nose) -> Str {
   if nose == :honest { "true" } else { "false" }
 }
 
-fn bullet(sentences: Str, indent: Str) -> List<Text> {
+fn step_lines(sentences: Str, indent: Str) -> List<Text> {
   width = F64(page_width - indent.size - "- ".size)
   var lines = List<Text>()
   for row in wrapping.at_spaces(sentences, width, word => F64(word.size)) {

@@ -1,5 +1,5 @@
 // Reads an explanation as a doubting player would. It shares no code with narration.stet.
-import ./arguments { Step }
+import ./arguments { Deduction }
 import ./cards { Card, Statement }
 import ./puppets { Assignment, Fact, Nose, Seat, assignment_count, facts_of, nose_of }
 
@@ -9,9 +9,9 @@ const all_rows: List<Assignment> = List.filled_by(assignment_count, row => row)
 
 // Checks an argument by brute force, and adds what it finds to `known`. Returns whether it ends in
 // a clash.
-pub fn check(steps: [Step], statements: [Statement], edit known: List<Fact>) -> Bool {
-  for at, step in steps {
-    match step {
+pub fn check(argument: [Deduction], statements: [Statement], edit known: List<Fact>) -> Bool {
+  for at, deduction in argument {
+    match deduction {
       :infer(quoted, given, found) => {
         expect quoted.all(statement => statements.has(statement))
         expect given.all(fact => known.has(fact))
@@ -25,7 +25,7 @@ pub fn check(steps: [Step], statements: [Statement], edit known: List<Fact>) -> 
       :clash(quoted, given) => {
         expect quoted.all(statement => statements.has(statement))
         expect given.all(fact => known.has(fact))
-        expect not can_say(quoted, given) and at == steps.size - 1
+        expect not can_say(quoted, given) and at == argument.size - 1
         return true
       }
       :refute(supposed, inner) => {
@@ -46,44 +46,44 @@ fn can_say(quoted: [Statement], facts: [Fact]) -> Bool {
   }
 }
 
-// The steps that these lines spell out. The test fails if one has a false remark along the way.
-pub fn read_argument(lines: [Text]) -> List<Step> {
-  var bullets = List<Text>()
+// The argument that these lines spell out. The test fails if it has a false remark along the way.
+pub fn read_argument(lines: [Text]) -> List<Deduction> {
+  var steps = List<Text>()
   for line in lines {
     if line.trim().starts_with("- ") {
-      bullets.push(line)
+      steps.push(line)
     } else {
-      bullets[bullets.size - 1].add(" {line.trim()}")
+      steps[steps.size - 1].add(" {line.trim()}")
     }
   }
 
-  read_bullets(bullets, "  - ")
+  read_steps(steps, "  - ")
 }
 
-fn read_bullets(bullets: [Text], margin: Str) -> List<Step> {
-  var steps = List<Step>(), at = 0
-  while at < bullets.size {
-    text = bullets[at].strip_prefix(margin) else panic("wrongly indented: {bullets[at]}")
+fn read_steps(steps: [Text], margin: Str) -> List<Deduction> {
+  var argument = List<Deduction>(), at = 0
+  while at < steps.size {
+    text = steps[at].strip_prefix(margin) else panic("wrongly indented: {steps[at]}")
     at += 1
     if blanks(text, "Suppose _.") is some([clause]) {
       [supposed] = read_clause(clause) else panic("one nose is supposed at a time")
-      size = bullets[at..].find_where(line => line.starts_with(margin)) else panic("left supposed")
-      steps.push(:refute(supposed, read_bullets(bullets[at..at + size], "    {margin}")))
-      some([ending]) = blanks(bullets[at + size], "{margin}That's impossible, so _.") else {
+      size = steps[at..].find_where(line => line.starts_with(margin)) else panic("left supposed")
+      argument.push(:refute(supposed, read_steps(steps[at..at + size], "    {margin}")))
+      some([ending]) = blanks(steps[at + size], "{margin}That's impossible, so _.") else {
         panic("not withdrawn: {text}")
       }
 
       expect read_clause(ending) == [supposed.opposite()]
       at += size + 1
     } else {
-      steps.push(read_step(without_list_commas(text)))
+      argument.push(read_step(without_list_commas(text)))
     }
   }
 
-  steps
+  argument
 }
 
-fn read_step(text: Str) -> Step {
+fn read_step(text: Str) -> Deduction {
   if text.contains(" of the six lie") { return read_count(text) }
 
   either_way = `If _ is honest, "_" is true, and if not, it's false. Either way,`
@@ -138,7 +138,7 @@ fn read_step(text: Str) -> Step {
 }
 
 // A counting step has a sentence on each speaker's cards, one on the count, and its ending.
-fn read_count(text: Str) -> Step {
+fn read_count(text: Str) -> Deduction {
   (verdicts, some(rest)) = text.cut_text(". So ") else panic("no count: {text}")
   (count, some(ending)) = rest.cut_text(". ") else panic("no ending: {text}")
   var quoted = List<Statement>(), speakers = List<Fact>()

@@ -10,14 +10,14 @@ pub fn rehearse(real: ExplainedDuel, moves: [TypedMove]) -> List<Text> {
   for typed in moves {
     move = typed.move_in(trial.duel)
     side = trial.duel.act.turn()
-    steps = trial.play(move) catch refusal {
+    argument = trial.play(move) catch refusal {
       is_really_held = real.duel.act.hand(side).has(move.card())
       paragraphs.push(wording.refuse(refusal, typed.number(), :rehearsed(side, is_really_held)))
       break
     }
 
     score = "That would make it {wording.score(trial.duel.act)}."
-    paragraphs.push(wording.announce(side, move, steps, :rehearsed) + [score])
+    paragraphs.push(wording.announce(side, move, argument, :rehearsed) + [score])
   }
 
   paragraphs.push(["That was only a rehearsal."])

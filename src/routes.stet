@@ -41,7 +41,7 @@ spec fn Plan.is_route(self, statements: [Statement], clues: [Clue], known: World
 }
 
 // The first step of the shortest argument that reaches the goal.
-fn Search.step_toward(edit self, edit goal: Goal, known: Worlds) -> Step {
+fn Search.deduce_toward(edit self, edit goal: Goal, known: Worlds) -> Deduction {
   proved require known.is_list_of_facts() and not goal.is_reached(known)
   proved require all_follow(goal.forced, @statements)
 
@@ -49,7 +49,7 @@ fn Search.step_toward(edit self, edit goal: Goal, known: Worlds) -> Step {
   claim goal.wanted == old goal.wanted and goal.forced == old goal.forced
   claim follows(result, @statements, known.facts()) and result.gets_further(known)
 
-  @take_step(known, @route(edit goal, known).tactic)
+  @carry_out(known, @route(edit goal, known).tactic)
 }
 
 // Of the openings that reach the goal soonest, it plans to take the easiest.

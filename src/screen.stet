@@ -60,8 +60,8 @@ pub fn why(explained: ExplainedDuel, seat: Seat) -> List<Text> {
   stage = explained.duel.act.stage
   if stage.verdict(seat) is some(nose) {
     fact = Fact { seat, nose }
-    steps = explanations.explain_nose(stage, explained.argument, fact)
-    return ["Here's why {narration.clause([fact])}:"] + narration.narrate(steps)
+    argument = explanations.explain_nose(stage, explained.argument, fact)
+    return ["Here's why {narration.clause([fact])}:"] + narration.narrate(argument)
   }
 
   var lines: List<Text> = ["{name_of(seat)} is undecided, since both of these are consistent:"]

@@ -180,8 +180,8 @@ fn Session.play(edit self, move: Move) {
   claim no_total_fell(self, old self)
 
   mover = @current.duel.act.turn()
-  steps = @current.play(move)
-  @say_paragraph(wording.announce(mover, move, steps, :real))
+  argument = @current.play(move)
+  @say_paragraph(wording.announce(mover, move, argument, :real))
 }
 
 fn Session.give_hint(edit self) {

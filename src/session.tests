@@ -100,7 +100,7 @@ test "in any duel, the noses that were explained are the ones that are forced" (
   is_solo: Bool,
 ) {
   _ = play_at_random(seed, is_solo, (session, _) => {
-    explained = session.current.argument.flat_map(step => step.found())
+    explained = session.current.argument.flat_map(deduction => deduction.found())
     for seat in 0..seat_count {
       expect explained.first_where(fact => fact.seat == seat)?.nose
         == duel_of(session).act.stage.verdict(seat)

@@ -1,25 +1,27 @@
 // What it takes for an argument to be sound. Only claims use this, and none of it is built.
-import ./arguments { Step }
+import ./arguments { Deduction }
 import ./cards { Statement }
 import ./puppets { Assignment, Fact, all_hold }
 import ./stage { all_allow, is_among }
 
-// The noses that a step says it has found.
-pub spec fn conclusions(step: Step) -> [Fact] {
-  match step {
+// The noses that a deduction says it has found.
+pub spec fn conclusions(deduction: Deduction) -> [Fact] {
+  match deduction {
     :infer(_, _, found) => found
     :clash(_, _) => []
     :refute(supposed, _) => [supposed.opposite()]
   }
 }
 
-pub spec fn all_conclusions(steps: [Step]) -> [Fact] { steps.flat_map(step => conclusions(step)) }
+pub spec fn all_conclusions(argument: [Deduction]) -> [Fact] {
+  argument.flat_map(deduction => conclusions(deduction))
+}
 
-pub spec fn ends_in_clash(steps: [Step]) -> Bool { steps.last() is some(:clash(_, _)) }
+pub spec fn ends_in_clash(argument: [Deduction]) -> Bool { argument.last() is some(:clash(_, _)) }
 
-// The step quotes these statements and cites only known noses, and those alone bear it out.
-pub spec fn follows_from(step: Step, statements: [Statement], known: [Fact]) -> Bool {
-  match step {
+// The deduction quotes these statements and cites only known noses, and those alone bear it out.
+pub spec fn follows_from(deduction: Deduction, statements: [Statement], known: [Fact]) -> Bool {
+  match deduction {
     :infer(quoted, given, found) => {
       quoted == statements
         and can_be_one_step(quoted, given)
@@ -60,75 +62,76 @@ pub spec fn is_impossible(statements: [Statement], given: [Fact]) -> Bool {
   }
 }
 
-pub spec fn follows(step: Step, statements: [Statement], known: [Fact]) -> Bool {
-  match step {
+pub spec fn follows(deduction: Deduction, statements: [Statement], known: [Fact]) -> Bool {
+  match deduction {
     :infer(quoted, _, _) | :clash(quoted, _) => {
-      is_among(quoted, statements) and follows_from(step, quoted, known)
+      is_among(quoted, statements) and follows_from(deduction, quoted, known)
     }
-    :refute(supposed, steps) => {
-      is_sound(steps, statements, known + [supposed]) and ends_in_clash(steps)
+    :refute(supposed, argument) => {
+      is_sound(argument, statements, known + [supposed]) and ends_in_clash(argument)
     }
   }
 }
 
-// Each step follows from some of the statements, what was known at the start, and the steps before.
-pub spec fn is_sound(steps: [Step], statements: [Statement], known: [Fact]) -> Bool {
-  every at, step in steps {
-    follows(step, statements, known + all_conclusions(steps[..at]))
+// Each deduction follows from some of the statements, what was known at the start, and the
+// deductions before.
+pub spec fn is_sound(argument: [Deduction], statements: [Statement], known: [Fact]) -> Bool {
+  every at, deduction in argument {
+    follows(deduction, statements, known + all_conclusions(argument[..at]))
   }
 }
 
 // Nothing that follows is lost when more is said, or more is known.
 pub proof fn still_follows(
-  step: Step,
+  deduction: Deduction,
   statements: [Statement],
   known: [Fact],
   more_statements: [Statement],
   more_known: [Fact],
 ) {
-  require follows(step, statements, known)
+  require follows(deduction, statements, known)
   require every statement in statements { more_statements.has(statement) }
   require every fact in known { more_known.has(fact) }
 
-  claim follows(step, more_statements, more_known)
+  claim follows(deduction, more_statements, more_known)
 }
 
 pub proof fn still_sound(
-  steps: [Step],
+  argument: [Deduction],
   statements: [Statement],
   known: [Fact],
   more_statements: [Statement],
   more_known: [Fact],
 ) {
-  require is_sound(steps, statements, known)
+  require is_sound(argument, statements, known)
   require every statement in statements { more_statements.has(statement) }
   require every fact in known { more_known.has(fact) }
 
-  claim is_sound(steps, more_statements, more_known)
+  claim is_sound(argument, more_statements, more_known)
 
-  prove every at, step in steps {
-    follows(step, more_statements, more_known + all_conclusions(steps[..at]))
+  prove every at, deduction in argument {
+    follows(deduction, more_statements, more_known + all_conclusions(argument[..at]))
   } by {
-    earlier = all_conclusions(steps[..at])
-    still_follows(step, statements, known + earlier, more_statements, more_known + earlier)
+    earlier = all_conclusions(argument[..at])
+    still_follows(deduction, statements, known + earlier, more_statements, more_known + earlier)
   }
 }
 
 // A sound argument never misleads. In any assignment that fits the statements and what was known,
 // all that it finds is so, and it doesn't end in a clash.
 pub proof fn never_misleads(
-  steps: [Step],
+  argument: [Deduction],
   statements: [Statement],
   known: [Fact],
   world: Assignment,
 ) {
-  require is_sound(steps, statements, known) and all_hold(known, world)
+  require is_sound(argument, statements, known) and all_hold(known, world)
   require every statement in statements { statement.allows(world) }
 
-  claim all_hold(all_conclusions(steps), world) and not ends_in_clash(steps)
+  claim all_hold(all_conclusions(argument), world) and not ends_in_clash(argument)
 
-  last = steps.last() else return
-  before = steps[..steps.size - 1]
+  last = argument.last() else return
+  before = argument[..argument.size - 1]
   never_misleads(before, statements, known, world)
   so_far = known + all_conclusions(before)
   prove follows(last, statements, so_far)
@@ -137,25 +140,31 @@ pub proof fn never_misleads(
   }
 }
 
-// An argument can go on with any step that follows from what it has found.
-pub proof fn one_more_step(
-  steps: [Step],
+// An argument can go on with any deduction that follows from what it has found.
+pub proof fn one_more_deduction(
+  argument: [Deduction],
   statements: [Statement],
   known: [Fact],
-  step: Step,
+  deduction: Deduction,
   so_far: [Fact],
 ) {
-  require is_sound(steps, statements, known) and follows(step, statements, so_far)
-  require every fact in so_far { known.has(fact) or all_conclusions(steps).has(fact) }
+  require is_sound(argument, statements, known) and follows(deduction, statements, so_far)
+  require every fact in so_far { known.has(fact) or all_conclusions(argument).has(fact) }
 
-  claim is_sound(steps + [step], statements, known)
-  claim all_conclusions(steps + [step]) == all_conclusions(steps) + conclusions(step)
+  claim is_sound(argument + [deduction], statements, known)
+  claim all_conclusions(argument + [deduction])
+    == all_conclusions(argument) + conclusions(deduction)
 
-  still_follows(step, statements, so_far, statements, known + all_conclusions(steps))
+  still_follows(deduction, statements, so_far, statements, known + all_conclusions(argument))
 }
 
 // One argument can carry on from where another stopped.
-pub proof fn joined(first: [Step], second: [Step], statements: [Statement], known: [Fact]) {
+pub proof fn joined(
+  first: [Deduction],
+  second: [Deduction],
+  statements: [Statement],
+  known: [Fact],
+) {
   require is_sound(first, statements, known)
   require is_sound(second, statements, known + all_conclusions(first))
 
@@ -165,35 +174,35 @@ pub proof fn joined(first: [Step], second: [Step], statements: [Statement], know
   before = second[..second.size - 1]
   joined(first, before, statements, known)
   so_far = known + all_conclusions(first) + all_conclusions(before)
-  one_more_step(first + before, statements, known, last, so_far)
+  one_more_deduction(first + before, statements, known, last, so_far)
 }
 
-// The noses that a step, or any step inside it, gives as reasons.
-pub spec fn cited(step: Step) -> [Fact] {
-  match step {
+// The noses that a deduction, or any deduction inside it, gives as reasons.
+pub spec fn cited(deduction: Deduction) -> [Fact] {
+  match deduction {
     :infer(_, given, _) | :clash(_, given) => given
-    :refute(_, steps) => steps.flat_map(inner => cited(inner))
+    :refute(_, argument) => argument.flat_map(inner => cited(inner))
   }
 }
 
 pub proof fn needs_only_what_it_cites(
-  step: Step,
+  deduction: Deduction,
   statements: [Statement],
   known: [Fact],
   kept: [Fact],
 ) {
-  require follows(step, statements, known)
-  require every fact in cited(step) {
+  require follows(deduction, statements, known)
+  require every fact in cited(deduction) {
     if known.has(fact) { kept.has(fact) }
   }
 
-  claim follows(step, statements, kept)
+  claim follows(deduction, statements, kept)
 
-  :refute(supposed, steps) = step else return
-  prove every at, inner in steps {
-    follows(inner, statements, kept + [supposed] + all_conclusions(steps[..at]))
+  :refute(supposed, argument) = deduction else return
+  prove every at, inner in argument {
+    follows(inner, statements, kept + [supposed] + all_conclusions(argument[..at]))
   } by {
-    earlier = all_conclusions(steps[..at])
+    earlier = all_conclusions(argument[..at])
     needs_only_what_it_cites(
       inner,
       statements,

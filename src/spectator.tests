@@ -2,7 +2,7 @@
 // tally of its own. It shares only the deal and the cards' meanings with the game.
 import random
 import ./act { Act, Deal, Move }
-import ./arguments { Step }
+import ./arguments { Deduction }
 import ./cards { Card, Statement }
 import ./model { Model }
 import ./puppets { Assignment, Fact, Nose, Seat, assignment_count, nose_of, seat_count }
@@ -37,7 +37,7 @@ fn Screen.indented(edit self) -> List<Text> {
   found
 }
 
-fn Screen.argument(edit self, step_count: Int) -> List<Step> {
+fn Screen.argument(edit self, step_count: Int) -> List<Deduction> {
   lines = @indented()
   expect steps_in(lines).size == step_count
   read_argument(lines)
@@ -292,8 +292,8 @@ fn Tally.see_move(edit self, edit screen: Screen) -> Move {
     screen.shows(["No new nose is forced."])
   } else {
     expect read_clause(screen.fills_in("Now we know that _:")) == news
-    steps = screen.argument(fewest_to_find(news, @statements, @explained))
-    expect not check(steps, @statements, edit @explained)
+    argument = screen.argument(fewest_to_find(news, @statements, @explained))
+    expect not check(argument, @statements, edit @explained)
     expect @explained.sorted_by(fact => fact.seat) == @forced()
   }
 
@@ -358,8 +358,8 @@ fn Tally.see_why(self, edit screen: Screen, seat: Seat) {
   if @forced().first_where(fact => fact.seat == seat) is some(fact) {
     expect read_clause(screen.fills_in("Here's why _:")) == [fact]
     var found = List<Fact>()
-    steps = screen.argument(fewest_to_find([fact], @statements, []))
-    expect not check(steps, @statements, edit found) and found.has(fact)
+    argument = screen.argument(fewest_to_find([fact], @statements, []))
+    expect not check(argument, @statements, edit found) and found.has(fact)
     return
   }
 

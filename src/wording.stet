@@ -1,6 +1,6 @@
 // Puts moves and their refusals into English, whether they're real or rehearsed.
 import ./act { Act, Move, Refusal, Troupe }
-import ./arguments { Step }
+import ./arguments { Deduction }
 import ./commands { CardNumber }
 import ./drawing
 import ./explanations
@@ -31,12 +31,12 @@ table phrases(mood: Mood) -> (VerbForm, Str, Str) {
 }
 
 // A move, and the argument for the noses that it forces.
-pub fn announce(mover: Troupe, move: Move, steps: [Step], mood: Mood) -> List<Text> {
+pub fn announce(mover: Troupe, move: Move, argument: [Deduction], mood: Mood) -> List<Text> {
   (form, nothing_new, lead_in) = phrases(mood)
   headline = "{mover.title} {action(move, form)}"
-  if steps.is_empty() { return [headline, nothing_new] }
-  news = narration.clause(arguments.found_by(steps), mood)
-  [headline, "{lead_in} {news}:"] + narration.narrate(steps)
+  if argument.is_empty() { return [headline, nothing_new] }
+  news = narration.clause(arguments.found_by(argument), mood)
+  [headline, "{lead_in} {news}:"] + narration.narrate(argument)
 }
 
 pub fn score(act: Act) -> Text { "Red {act.points(:red)}, Blue {act.points(:blue)}" }
