@@ -1,13 +1,27 @@
-// Finds the shortest argument, in steps that a person would take, for what the referee has decided.
-part routes
-
+// The three kinds of explanation: of a move's new noses, of one nose for `why`, and of a refusal.
+// Each is as short as any argument can be, in steps that a person would take.
 import ./arguments { Deduction, step_count }
 import ./cards { Statement }
-import ./clues { Clue, are_clues_in, clues_in }
-import ./puppets { Assignment, Fact, all_hold, assignment_count, nose_of, seat_count }
-import ./soundness { all_conclusions, conclusions, ends_in_clash, follows, is_sound }
-import ./stage { Stage, all_allow, can_all_stand, is_consistent, rules_out }
+import ./clash_search { ClashSearch }
+import ./goal_search { GoalSearch }
+import ./puppets { Assignment, Fact, all_hold, seat_count }
+import ./soundness { all_conclusions, conclusions, ends_in_clash, is_sound }
+import ./stage { Stage, can_all_stand, is_consistent }
 import ./worlds { Worlds }
+
+// Argues from the noses that are already explained to all the others that the stage forces.
+pub fn explain_forced(stage: Stage, explained: [Fact]) -> List<Deduction> {
+  proved require every fact in explained { stage.forces(fact.seat, fact.nose) }
+
+  claim terminates
+  claim never panics except ["deep recursion"]
+  claim is_sound(result, stage.statements, explained)
+  claim every fact: Fact {
+    stage.forces(fact.seat, fact.nose) == (explained.has(fact) or all_conclusions(result).has(fact))
+  }
+
+  argue(stage, explained, forced_facts(stage))
+}
 
 // Argues from nothing to one forced nose, by the steps that first found it unless there's a
 // shorter way.
@@ -20,6 +34,20 @@ pub fn explain_nose(stage: Stage, argument: [Deduction], fact: Fact) -> List<Ded
   recalled = part_behind(argument, fact, proof_only(stage.statements))
   fresh = argue(stage, [], [fact])
   if step_count(fresh) < step_count(recalled) { fresh } else { recalled }
+}
+
+// Argues from nothing to a clash.
+pub fn explain_conflict(statements: [Statement]) -> List<Deduction> {
+  proved require not can_all_stand(statements)
+
+  claim terminates
+  claim never panics except ["deep recursion"]
+  claim is_sound(result, statements, []) and ends_in_clash(result)
+
+  var search = ClashSearch.new(statements)
+  argument = search.argue_to_clash(worlds.given([]))
+  proof soundness.still_sound(argument, search.statements, worlds.given([]).facts(), statements, [])
+  argument
 }
 
 // The part of an argument that leads to one fact.
@@ -81,20 +109,6 @@ spec fn wanted_from(argument: [Deduction], wanted: [Fact]) -> [Fact] {
   all_conclusions(argument).filter(fact => wanted.has(fact))
 }
 
-// Argues from the noses that are already explained to all the others that the stage forces.
-pub fn explain_forced(stage: Stage, explained: [Fact]) -> List<Deduction> {
-  proved require every fact in explained { stage.forces(fact.seat, fact.nose) }
-
-  claim terminates
-  claim never panics except ["deep recursion"]
-  claim is_sound(result, stage.statements, explained)
-  claim every fact: Fact {
-    stage.forces(fact.seat, fact.nose) == (explained.has(fact) or all_conclusions(result).has(fact))
-  }
-
-  argue(stage, explained, forced_facts(stage))
-}
-
 // Argues from the noses that are already explained until it has all those that are wanted.
 fn argue(stage: Stage, explained: [Fact], wanted: [Fact]) -> List<Deduction> {
   proved require every fact in explained { stage.forces(fact.seat, fact.nose) }
@@ -106,14 +120,12 @@ fn argue(stage: Stage, explained: [Fact], wanted: [Fact]) -> List<Deduction> {
   claim every fact in wanted { explained.has(fact) or all_conclusions(result).has(fact) }
   claim every fact in all_conclusions(result) { stage.forces(fact.seat, fact.nose) }
 
-  var search = Search.new(stage.statements)
-  var known = worlds.given(explained)
-  var argument = List<Deduction>()
-  var goal = Goal { wanted, forced: forced_facts(stage) }
+  var search = GoalSearch.new(stage.statements, wanted, forced_facts(stage))
+  var known = worlds.given(explained), argument = List<Deduction>()
 
   // Without this, the proof takes a long search.
   proof forced_noses_are_possible(stage, explained, known)
-  while not goal.is_reached(known) {
+  while not search.is_reached(known) {
     decreases known.count()
     invariant is_sound(argument, stage.statements, explained) and known.is_list_of_facts()
     invariant every world: Assignment {
@@ -124,7 +136,7 @@ fn argue(stage: Stage, explained: [Fact], wanted: [Fact]) -> List<Deduction> {
       known.agree_on(fact) == (explained.has(fact) or all_conclusions(argument).has(fact))
     }
 
-    deduction = search.deduce_toward(edit goal, known)
+    deduction = search.next_deduction(known)
     proof soundness.one_more_deduction(
       argument,
       stage.statements,
@@ -140,7 +152,7 @@ fn argue(stage: Stage, explained: [Fact], wanted: [Fact]) -> List<Deduction> {
       soundness.never_misleads(argument + [deduction], stage.statements, explained, world)
     }
 
-    known = learn(known, deduction.found())
+    known = known.learn(deduction.found())
     argument.push(deduction)
   }
 
@@ -160,43 +172,6 @@ proof fn forced_noses_are_possible(stage: Stage, facts: [Fact], known: Worlds) {
   claim every fact in facts { known.is_open(fact.seat) or known.agree_on(fact) }
 }
 
-// Argues from nothing to a clash.
-pub fn explain_conflict(statements: [Statement]) -> List<Deduction> {
-  proved require not can_all_stand(statements)
-
-  claim terminates
-  claim never panics except ["deep recursion"]
-  claim is_sound(result, statements, []) and ends_in_clash(result)
-
-  var search = Search.new(statements)
-  argument = search.argue_to_clash(worlds.given([]))
-  proof soundness.still_sound(argument, search.statements, worlds.given([]).facts(), statements, [])
-  argument
-}
-
-// What's known once these facts are too.
-fn learn(known: Worlds, facts: [Fact]) -> Worlds {
-  proved require known.is_list_of_facts()
-  proved require any world: Assignment { known.has(world) and all_hold(facts, world) }
-
-  claim result.is_list_of_facts()
-  claim every world: Assignment {
-    result.has(world) == (known.has(world) and all_hold(facts, world))
-  }
-
-  claim every fact: Fact {
-    result.agree_on(fact) == (known.agree_on(fact) or facts.has(fact))
-  }
-
-  claim result.count() <= known.count()
-  claim if any fact in facts { not known.agree_on(fact) } { result.count() < known.count() }
-
-  learned = known.intersection(worlds.given(facts))
-  proof worlds.learning(known, facts, learned)
-  proof if learned != known { worlds.a_part_is_smaller(known, learned) }
-  learned
-}
-
 fn forced_facts(stage: Stage) -> List<Fact> {
   claim every fact: Fact { result.has(fact) == stage.forces(fact.seat, fact.nose) }
 
@@ -206,175 +181,4 @@ fn forced_facts(stage: Stage) -> List<Fact> {
   }
 
   facts
-}
-
-type Tactic = use_clue(Clue) | suppose(Fact)
-
-// The first step of the shortest way to a clash or a goal, and the number of sentences in all of
-// it.
-type Plan { tactic: Tactic, length: Int }
-
-// There are only 3^6 things that could be known, so it tries them all and remembers each plan.
-type Search {
-  statements: ProofOnly<List<Statement>>,
-  clues: List<Clue>,
-  plans: Map<Worlds, Plan> = Map(),
-}
-  claim are_clues_in(@clues, @statements)
-
-  // A plan that's remembered is still good.
-  claim every known, plan in @plans { plan.suits(@clues, known) }
-
-// The limit on the length shows that adding lengths can't overflow.
-spec fn Plan.suits(self, clues: [Clue], known: Worlds) -> Bool {
-  1 <= @length <= 3 * known.count() - 2 and @tactic.suits(clues, known)
-}
-
-// The tactic can be used here.
-spec fn Tactic.suits(self, clues: [Clue], known: Worlds) -> Bool {
-  match self {
-    :use_clue(clue) => clues.has(clue) and clue.read(known) != :nothing_new
-    :suppose(fact) => known.is_open(fact.seat)
-  }
-}
-
-// It can be used here, and if it's a supposition, that leads to a clash.
-spec fn Tactic.works(self, statements: [Statement], clues: [Clue], known: Worlds) -> Bool {
-  @suits(clues, known) and if self is :suppose(fact) { rules_out(statements, known.assuming(fact)) }
-}
-
-fn Search.new(statements: [Statement]) -> Search {
-  claim result.statements == statements
-
-  Search { statements: proof_only(statements), clues: clues_in(statements) }
-}
-
-fn Search.carry_out(edit self, known: Worlds, tactic: Tactic) -> Deduction {
-  proved require known.is_list_of_facts() and tactic.works(@statements, @clues, known)
-  decreases (known.count(), 1)
-
-  claim @statements == old @statements and @clues == old @clues
-  claim follows(result, @statements, known.facts()) and result.gets_further(known)
-  claim any world: Assignment { known.has(world) and all_hold(conclusions(result), world) }
-
-  match tactic {
-    :use_clue(clue) => clue.deduce(known) else panic("a plan only uses a clue that helps")
-    :suppose(fact) => @refute(known, fact)
-  }
-}
-
-// Supposes a nose, and argues from it to a clash.
-fn Search.refute(edit self, known: Worlds, supposed: Fact) -> Deduction {
-  proved require known.is_list_of_facts() and known.is_open(supposed.seat)
-  proved require rules_out(@statements, known.assuming(supposed))
-  decreases (known.count(), 0)
-
-  claim @statements == old @statements and @clues == old @clues
-  claim follows(result, @statements, known.facts())
-    and result is :refute(fact, _)
-    and fact == supposed
-
-  supposing = known.assuming(supposed)
-  proof worlds.learning(known, [supposed], supposing)
-  proof worlds.splitting(known, supposed.seat)
-  argument = @argue_to_clash(supposing)
-  proof soundness.still_sound(
-    argument,
-    @statements,
-    supposing.facts(),
-    @statements,
-    known.facts() + [supposed],
-  )
-  :refute(supposed, argument)
-}
-
-fn Search.argue_to_clash(edit self, start: Worlds) -> List<Deduction> {
-  proved require start.is_list_of_facts() and rules_out(@statements, start)
-  decreases (start.count(), 2)
-
-  claim @statements == old @statements and @clues == old @clues
-  claim is_sound(result, @statements, start.facts()) and ends_in_clash(result)
-
-  var known = start, argument = List<Deduction>()
-  while argument.last() is not some(:clash(_, _)) {
-    decreases if ends_in_clash(argument) { 0 } else { 1 + known.count() }
-
-    // There's still a clash to be found.
-    invariant known.count() <= start.count() and rules_out(@statements, known)
-    invariant every fact: Fact {
-      known.agree_on(fact) == (start.agree_on(fact) or all_conclusions(argument).has(fact))
-    }
-
-    deduction = @carry_out(known, @plan(known).tactic)
-    proof soundness.one_more_deduction(
-      argument,
-      @statements,
-      start.facts(),
-      deduction,
-      known.facts(),
-    )
-    known = learn(known, deduction.found())
-    argument.push(deduction)
-  }
-
-  argument
-}
-
-fn Search.plan(edit self, known: Worlds) -> Plan {
-  proved require known.is_list_of_facts() and rules_out(@statements, known)
-  decreases known.count()
-
-  claim @statements == old @statements and @clues == old @clues
-  claim result.suits(@clues, known)
-
-  if @plans.get(known) is some(plan) { return plan }
-  if @clues.first_where(clue => clue.read(known) == :clashes) is some(clue) {
-    return Plan { tactic: :use_clue(clue), length: 1 }
-  }
-
-  var options = List<Plan>()
-  for clue in copy @clues {
-    if clue.read(known) is :narrows_to(narrowed) {
-      proof worlds.a_part_is_smaller(known, narrowed)
-      options.push(Plan { tactic: :use_clue(clue), length: 1 + @plan(narrowed).length })
-    }
-  }
-
-  for seat in 0..seat_count {
-    invariant every option in options { option.suits(@clues, known) }
-
-    // There's always an option while any nose is open.
-    invariant not options.is_empty() or every earlier in 0..seat { not known.is_open(earlier) }
-
-    if known.agreed_nose(seat) is not none { continue }
-
-    // A supposition takes a sentence to make and one to withdraw. The shorter case is the one
-    // that's supposed, to keep the argument shallow.
-    honest = Fact { seat, nose: :honest }
-    lying = honest.opposite()
-    proof worlds.splitting(known, seat)
-    if_honest = @plan(known.assuming(honest)).length
-    if_lying = @plan(known.assuming(lying)).length
-    supposed = if if_honest <= if_lying { honest } else { lying }
-    options.push(Plan { tactic: :suppose(supposed), length: 2 + if_honest + if_lying })
-  }
-
-  proof if options.is_empty() { worlds.only_one_is_left(known) }
-  prove if options.is_empty() {
-    every clue in @clues {
-      if clue.quoted.size == 1 {
-        any world: Assignment { known.has(world) and clue.allowed.has(world) }
-      }
-    }
-  }
-
-  prove if options.is_empty() {
-    every statement in @statements {
-      any world: Assignment { known.has(world) and statement.allows(world) }
-    }
-  }
-
-  best = options.min_by(plan => plan.length) else panic("no consistent assignment is left here")
-  @plans[known] = best
-  best
 }

@@ -5,6 +5,7 @@ import ./conflicts
 import ./helpers { ada, bo, cy, eli, fay, honest, lying, says, stage_with }
 import ./narration
 import ./puppets { Seat }
+import ./puppets { seat_count }
 import ./reader { check, read_argument }
 import ./shortest { fewest_to_clash, fewest_to_find, steps_in }
 

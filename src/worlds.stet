@@ -102,6 +102,29 @@ pub fn Worlds.assuming(self, fact: Fact) -> Worlds {
   Worlds { bits: @bits & if fact.nose == :lying { lying } else { ~lying } }
 }
 
+// What's known once these facts are too.
+pub fn Worlds.learn(self, facts: [Fact]) -> Worlds {
+  proved require @is_list_of_facts()
+  proved require any world: Assignment { @has(world) and all_hold(facts, world) }
+
+  claim result.is_list_of_facts()
+  claim every world: Assignment {
+    result.has(world) == (@has(world) and all_hold(facts, world))
+  }
+
+  claim every fact: Fact {
+    result.agree_on(fact) == (@agree_on(fact) or facts.has(fact))
+  }
+
+  claim result.count() <= @count()
+  claim if any fact in facts { not @agree_on(fact) } { result.count() < @count() }
+
+  learned = @intersection(given(facts))
+  proof learning(self, facts, learned)
+  proof if learned != self { a_part_is_smaller(self, learned) }
+  learned
+}
+
 pub fn Worlds.knows(self, seat: Seat) -> Bool {
   claim result == not @is_open(seat)
 
