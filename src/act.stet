@@ -114,6 +114,25 @@ pub fn Act.is_legal(self, move: Move) -> Bool {
   }
 }
 
+// They're in the order of the cards' numbers, and then of the puppets from left to right. The coach
+// takes the first of equally good moves, and a seed shuffles them for the computer, so a change to
+// this order would change how both play.
+pub fn Act.legal_moves(self) -> List<Move> {
+  claim every move: Move { result.has(move) == @is_legal(move) }
+
+  var moves = List<Move>()
+  for at, card in @hand(@turn()) {
+    invariant every move: Move {
+      if @hand(@turn())[..at].has(move.card()) { moves.has(move) }
+    }
+
+    moves.push(:burn(card))
+    for seat in 0..seat_count { moves.push(:give(card, seat)) }
+  }
+
+  moves.filter(move => @is_legal(move))
+}
+
 // Whoever is to move can use any card in their hand, one way or the other, so nobody gets stuck.
 pub proof fn there_is_always_a_move(act: Act) {
   require not act.is_over()

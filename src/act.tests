@@ -31,6 +31,18 @@ test "the paradox can only be burned" {
   expect act.turn() == :blue and act.hand(:red) == [:right_lies, :half_lie, :ends_match]
 }
 
+test "the legal moves are in the order of the cards, and then of the puppets" {
+  expect Act.new(sample_deal).legal_moves()[..7] == [
+    :give(:right_lies, ada),
+    :give(:right_lies, bo),
+    :give(:right_lies, cy),
+    :give(:right_lies, dot),
+    :give(:right_lies, eli),
+    :burn(:own_nose_grows),
+    :give(:half_lie, ada),
+  ]
+}
+
 test "an act ends as soon as every nose is decided" {
   var act = Act.new(sample_deal)
   act.play(:give(:right_lies, ada))

@@ -1,8 +1,8 @@
-// The coach, who looks ahead to the end of the act whatever the computer's level.
+// The coach, who looks ahead to the end of the act: a turn for each card that's left.
 import ./act { Act, Deal, Move }
 import ./best_play { game_of, opening_of }
 import ./duel { Duel, Player, Turn, player_in }
-import ./rival { Level }
+import ./lookahead
 
 // A move that gives the mover the greatest lead at the act's end, if both sides go on playing best.
 // Of equals, it has the lowest card number, and then the leftmost puppet.
@@ -12,14 +12,14 @@ pub fn best_move(act: Act) -> Move {
   claim act.is_legal(result) and game_of(act).is_best(result)
 
   proof best_play.the_act_agrees(act)
-  rival.first_best(act, rival.legal_moves(act), Level.perfect.turns_ahead)
+  lookahead.first_best(act, act.legal_moves(), act.cards_left())
 }
 
 // The mover's lead at the act's end, if both sides play best.
 fn best_lead(act: Act) -> Int {
   claim result == game_of(act).best_lead()
 
-  rival.outlook(act, Level.perfect.turns_ahead)
+  lookahead.outlook(act, act.cards_left())
 }
 
 // Best play to the end of the act, and the duel as that would leave it.

@@ -7,7 +7,7 @@ const point_stays = "That move led to a point, and a point is never taken back."
 
 // A line that makes a legal move.
 fn first_legal(session: Session) -> Text {
-  match rival.legal_moves(session.current.duel.act)[0] {
+  match session.current.duel.act.legal_moves()[0] {
     :give(card, seat) => "{session.current.duel.deal.number_of(card)} {name_of(seat)}"
     :burn(card) => "burn {session.current.duel.deal.number_of(card)}"
   }

@@ -10,7 +10,7 @@ fn plain_lead(act: Act, move: Move, turns: Int) -> Int {
     return after.points(act.turn()) - after.points(act.turn().rival())
   }
 
-  -(legal_moves(after).map(reply => plain_lead(after, reply, turns - 1)).max() else panic("stuck"))
+  -(after.legal_moves().map(reply => plain_lead(after, reply, turns - 1)).max() else panic("stuck"))
 }
 
 expect [Level.easy, :normal, :hard, :perfect].map(level => level.turns_ahead) == [1, 2, 4, 8]
@@ -23,11 +23,11 @@ test "its move is as good as a plain search's" {
       for level in Level.all {
         // The plain search is too slow to look far ahead early in an act.
         if level.turns_ahead > 2 and act.cards_left() > 5 { continue }
-        leads = legal_moves(act).map(move => plain_lead(act, move, level.turns_ahead))
+        leads = act.legal_moves().map(move => plain_lead(act, move, level.turns_ahead))
         expect plain_lead(act, choose(act, level, seed), level.turns_ahead) == leads.max()
       }
 
-      act.play(rng.choice(legal_moves(act)) else panic("stuck"))
+      act.play(rng.choice(act.legal_moves()) else panic("stuck"))
     }
   }
 }
@@ -40,7 +40,7 @@ test "from the first turn on, no move is better than its own for as far as it lo
     while not act.is_over() {
       chosen = Model.of(act.after(choose(act, level, seed)))
       expect -chosen.best_lead(level.turns_ahead - 1) == Model.of(act).best_lead(level.turns_ahead)
-      act.play(rng.choice(legal_moves(act)) else panic("stuck"))
+      act.play(rng.choice(act.legal_moves()) else panic("stuck"))
     }
   }
 }

@@ -1,5 +1,5 @@
 // Why the search, with its bit sets and its pruning, finds the lead that best_play.stet defines.
-part of rival
+part of lookahead
 
 // The estimate is exact between the two limits, and otherwise beyond the same one.
 spec fn is_estimate(estimate: Int, lead: Int, assured: Int, enough: Int) -> Bool {
