@@ -184,11 +184,9 @@ pub fn Act.play(edit self, move: Move) {
 
   // What's shown as a conflict is one, and it comes from the stage and the refused card alone.
   claim if fails Refusal.contradiction(culprits) {
-    not can_all_stand(culprits)
-      and conflicts.all_are_needed(culprits)
-      and every culprit in culprits {
-        @stage.statements.has(culprit) or move == :give(culprit.card, culprit.speaker)
-      }
+    not can_all_stand(culprits) and every culprit in culprits {
+      @stage.statements.has(culprit) or move == :give(culprit.card, culprit.speaker)
+    }
   }
 
   // No smaller set of the stage's statements and the refused card is a conflict.

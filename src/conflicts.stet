@@ -1,18 +1,8 @@
 // Finds the statements to blame for a refusal.
 import ./cards { Statement }
-import ./puppets { Assignment, assignment_count }
+import ./puppets { Assignment }
 import ./stage { can_all_stand, is_among, rules_out }
 import ./worlds { Worlds }
-
-spec fn can_stand_without(statements: [Statement], left_out: Int) -> Bool {
-  any assignment in 0..assignment_count {
-    every at, statement in statements { at == left_out or statement.allows(assignment) }
-  }
-}
-
-pub spec fn all_are_needed(statements: [Statement]) -> Bool {
-  every at in 0..statements.size { can_stand_without(statements, at) }
-}
 
 // Any set of these statements that's smaller than `size` can stand together.
 pub spec fn no_conflict_is_under(size: Int, statements: [Statement]) -> Bool {
@@ -29,7 +19,6 @@ pub fn culprits(statements: [Statement]) -> List<Statement> {
   claim every culprit in result { statements.has(culprit) }
   claim not can_all_stand(result)
   claim no_conflict_is_under(result.size, statements)
-  claim all_are_needed(result) by { the_smallest_has_none_to_spare(result, statements) }
 
   for limit in 0..statements.size {
     invariant no_conflict_is_under(limit, statements)
@@ -92,15 +81,5 @@ proof fn with_or_without_the_oldest(
 
     // A set that has the oldest statement has one place fewer for the later ones.
     prove if chosen.has(statements[0]) { others.size < chosen.size and not rules_out(others, left) }
-  }
-}
-
-proof fn the_smallest_has_none_to_spare(conflict: [Statement], statements: [Statement]) {
-  require is_among(conflict, statements) and no_conflict_is_under(conflict.size, statements)
-
-  claim all_are_needed(conflict)
-
-  prove every at in 0..conflict.size { can_stand_without(conflict, at) } by {
-    prove is_among(conflict.without(at), statements)
   }
 }

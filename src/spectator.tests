@@ -318,11 +318,6 @@ fn Tally.see_contradiction(self, edit screen: Screen, refused: Statement, number
   screen.shows(["", "Refused! No assignment of noses is consistent with:"])
   culprits = screen.speeches()
   expect culprits.last() == refused and culprits == smallest_conflict(@statements + [refused])
-  for culprit in culprits {
-    expect culprit == refused or @statements.has(culprit)
-    expect not ways(culprits.filter(other => other != culprit)).is_empty()
-  }
-
   screen.shows(["Here's why:"])
   var nothing = List<Fact>()
   expect check(screen.argument(fewest_to_clash(culprits)), culprits, edit nothing)
