@@ -22,42 +22,31 @@ fn left_after(clue: Clue, known: Worlds) -> Worlds {
   }
 }
 
-test "each step that any card can ever give says in English just what it means" {
-  card = each(Card.all)
+// Each step that the clue can give, whatever is known, is read back from its English.
+fn expect_steps_to_read_back(clue: Clue) {
   states = all_states_of_knowledge()
   expect states.size == 729
-  for speaker in 0..seat_count {
-    if not card.fits(speaker) { continue }
-    clue = Clue.new([says(speaker, card)])
-    var deductions = List<Deduction>()
-    for known in states {
-      if clue.deduce(known) is some(deduction) { deductions.push_unique(deduction) }
-    }
+  var steps = List<Deduction>()
+  for known in states {
+    if clue.deduce(known) is some(step) { steps.push_unique(step) }
+  }
 
-    expect not deductions.is_empty()
-    for deduction in deductions {
-      expect read_argument(narration.narrate([deduction])) == [deduction]
-    }
+  expect not steps.is_empty()
+  for step in steps { expect read_argument(narration.narrate([step])) == [step] }
+}
+
+test "each step that any card can ever give says in English just what it means" {
+  card = each(Card.all)
+  for speaker in 0..seat_count {
+    if card.fits(speaker) { expect_steps_to_read_back(Clue.new([says(speaker, card)])) }
   }
 }
 
 test "each step that counting cards can ever give says in English just what it means" {
   statements = [Card.most_honest, :most_lie, :half_lie].map(card => says(each(0..seat_count), card))
-  states = all_states_of_knowledge()
   groups = groups_to_count(statements)
   expect groups.map(group => group.size) == [2, 2, 2, 3]
-  for group in groups {
-    clue = Clue.new(group)
-    var deductions = List<Deduction>()
-    for known in states {
-      if clue.deduce(known) is some(deduction) { deductions.push_unique(deduction) }
-    }
-
-    expect not deductions.is_empty()
-    for deduction in deductions {
-      expect read_argument(narration.narrate([deduction])) == [deduction]
-    }
-  }
+  for group in groups { expect_steps_to_read_back(Clue.new(group)) }
 }
 
 // The game's search and the model both take each step as far as it goes. If a nose that's found

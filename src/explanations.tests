@@ -6,7 +6,7 @@ import ./helpers { ada, bo, cy, eli, fay, honest, lying, says, stage_with }
 import ./narration
 import ./puppets { Seat }
 import ./puppets { seat_count }
-import ./reader { check, read_argument }
+import ./reader { expect_clash, expect_no_clash, read_argument }
 import ./shortest { fewest_to_clash, fewest_to_find, steps_in }
 
 // An act has only eight cards, and the search for the smallest conflict relies on there being few.
@@ -19,7 +19,7 @@ test "every forced nose and every refusal has a sound argument" (offers: Offers)
     statement = says(speaker, card)
     if stage.add(statement) {
       deductions = explain_forced(stage, known)
-      expect not check(deductions, stage.statements, edit known)
+      expect_no_clash(deductions, stage.statements, edit known)
       expect read_argument(narration.narrate(deductions)) == deductions
       argument.append(deductions)
       for seat in 0..seat_count {
@@ -27,9 +27,8 @@ test "every forced nose and every refusal has a sound argument" (offers: Offers)
       }
     } else {
       culprits = conflicts.culprits(stage.statements + [statement])
-      var nothing = List<Fact>()
       deductions = explain_conflict(culprits)
-      expect check(deductions, culprits, edit nothing)
+      expect_clash(deductions, culprits)
       expect read_argument(narration.narrate(deductions)) == deductions
     }
   }
@@ -38,14 +37,16 @@ test "every forced nose and every refusal has a sound argument" (offers: Offers)
   for fact in known {
     var found = List<Fact>()
     deductions = explain_nose(stage, argument, fact)
-    expect not check(deductions, stage.statements, edit found)
+    expect_no_clash(deductions, stage.statements, edit found)
     expect found.has(fact)
   }
 }
 
 fn printed_steps(deductions: [Deduction]) -> Int { steps_in(narration.narrate(deductions)).size }
 
-test "every argument is as short as can be, however many counting cards there are" (seed: Int) {
+test "with any counting cards, every argument is as short as can be, and each why is sound" (
+  seed: Int,
+) {
   var rng = random.new(seed), deck = Card.all.filter(card => not card.is_counting())
   var counting = Card.all.filter(card => card.is_counting())
   rng.shuffle(edit deck)
@@ -79,7 +80,7 @@ fn expect_shortest_arguments(hands: [Card], edit rng: random.Rng) {
       first_given = part_behind(argument, fact, proof_only(stage.statements))
       expect why == first_given or printed_steps(why) < printed_steps(first_given)
       var found = List<Fact>()
-      expect not check(read_argument(narration.narrate(why)), stage.statements, edit found)
+      expect_no_clash(read_argument(narration.narrate(why)), stage.statements, edit found)
       expect found.has(fact)
     }
   }

@@ -7,9 +7,21 @@ pub const names: List<Text> = ["Ada", "Bo", "Cy", "Dot", "Eli", "Fay"]
 
 const all_rows: List<Assignment> = List.filled_by(assignment_count, row => row)
 
-// Checks an argument by brute force, and adds what it finds to `known`. Returns whether it ends in
-// a clash.
-pub fn check(argument: [Deduction], statements: [Statement], edit known: List<Fact>) -> Bool {
+// The argument has to be sound and to end without a clash. What it finds is added to `known`.
+pub fn expect_no_clash(argument: [Deduction], statements: [Statement], edit known: List<Fact>) {
+  expect follow(argument, statements, edit known) == :no_clash
+}
+
+// The argument has to be sound and to end in a clash.
+pub fn expect_clash(argument: [Deduction], statements: [Statement], known: [Fact] = []) {
+  var so_far = copy known
+  expect follow(argument, statements, edit so_far) == :clash
+}
+
+type Ending = clash | no_clash
+
+// Checks each deduction by brute force, and adds what it finds to `known`.
+fn follow(argument: [Deduction], statements: [Statement], edit known: List<Fact>) -> Ending {
   for at, deduction in argument {
     match deduction {
       :infer(quoted, given, found) => {
@@ -26,18 +38,17 @@ pub fn check(argument: [Deduction], statements: [Statement], edit known: List<Fa
         expect quoted.all(statement => statements.has(statement))
         expect given.all(fact => known.has(fact))
         expect not can_say(quoted, given) and at == argument.size - 1
-        return true
+        return :clash
       }
       :refute(supposed, inner) => {
         expect not known.any(other => other.seat == supposed.seat)
-        var supposing = known + [supposed]
-        expect check(inner, statements, edit supposing)
+        expect_clash(inner, statements, known + [supposed])
         known.push(supposed.opposite())
       }
     }
   }
 
-  false
+  :no_clash
 }
 
 fn can_say(quoted: [Statement], facts: [Fact]) -> Bool {

@@ -1,6 +1,6 @@
 import ./act { Deal }
 import ./duel { Duel, Player }
-import ./model { Model }
+import ./plain_act { PlainAct }
 
 // The mover's lead after a move, found by playing out every line under the referee.
 fn plain_lead(act: Act, move: Move, turns: Int) -> Int {
@@ -38,8 +38,9 @@ test "from the first turn on, no move is better than its own for as far as it lo
   for seed in 0..20 {
     var act = Act.new(Deal.shuffled(seed))
     while not act.is_over() {
-      chosen = Model.of(act.after(choose(act, level, seed)))
-      expect -chosen.best_lead(level.turns_ahead - 1) == Model.of(act).best_lead(level.turns_ahead)
+      chosen = PlainAct.of(act.after(choose(act, level, seed)))
+      expect -chosen.best_lead(level.turns_ahead - 1)
+        == PlainAct.of(act).best_lead(level.turns_ahead)
       act.play(rng.choice(act.legal_moves()) else panic("stuck"))
     }
   }

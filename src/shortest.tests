@@ -5,23 +5,23 @@ import ./puppets { Fact, Nose, seat_count }
 import ./worlds { Worlds }
 
 pub fn fewest_to_find(wanted: [Fact], statements: [Statement], known: [Fact]) -> Int {
-  var model = Model.new(statements)
-  model.fewest_steps(worlds.given(known), worlds.given(wanted))
+  var search = PlainSearch.new(statements)
+  search.fewest_steps(worlds.given(known), worlds.given(wanted))
 }
 
 pub fn fewest_to_clash(statements: [Statement]) -> Int {
-  var model = Model.new(statements)
-  model.fewest_steps(worlds.all, none)
+  var search = PlainSearch.new(statements)
+  search.fewest_steps(worlds.all, none)
 }
 
 // A step is an item that begins with "- ".
 pub fn steps_in(lines: [Text]) -> List<Text> { lines.filter(line => line.trim().starts_with("- ")) }
 
 type Said { statement: Statement, allowed: Worlds, true_in: Worlds }
-type Model { said: List<Said>, lengths: Map<(Worlds, Worlds?), Int> = Map() }
+type PlainSearch { said: List<Said>, lengths: Map<(Worlds, Worlds?), Int> = Map() }
 
-fn Model.new(statements: [Statement]) -> Model {
-  Model {
+fn PlainSearch.new(statements: [Statement]) -> PlainSearch {
+  PlainSearch {
     said: statements.map(statement => Said {
       statement,
       allowed: worlds.matching(world => statement.allows(world)),
@@ -31,7 +31,7 @@ fn Model.new(statements: [Statement]) -> Model {
 }
 
 // What could be known after one step that supposes nothing. It's empty after a clash.
-fn Model.next_states(self, known: Worlds) -> List<Worlds> {
+fn PlainSearch.next_states(self, known: Worlds) -> List<Worlds> {
   var states = List<Worlds>(), counted = known, card_count = 0
   for said in @said {
     left = known.intersection(said.allowed)
@@ -55,7 +55,7 @@ fn Model.next_states(self, known: Worlds) -> List<Worlds> {
 }
 
 // With no goal, the steps have to end in a clash.
-fn Model.fewest_steps(edit self, known: Worlds, goal: Worlds?) -> Int {
+fn PlainSearch.fewest_steps(edit self, known: Worlds, goal: Worlds?) -> Int {
   if known.is_empty() or (goal is some(wanted) and known.is_within(wanted)) { return 0 }
   if @lengths.get((known, goal)) is some(length) { return length }
   var lengths = @next_states(known).map(next => 1 + @fewest_steps(next, goal))

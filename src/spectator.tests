@@ -4,9 +4,11 @@ import random
 import ./act { Act, Deal, Move }
 import ./arguments { Deduction }
 import ./cards { Card, Statement }
-import ./model { Model }
+import ./plain_act { PlainAct }
 import ./puppets { Assignment, Fact, Nose, Seat, assignment_count, nose_of, seat_count }
-import ./reader { blanks, check, names, quote, read_argument, read_clause, seat_of }
+import ./reader {
+  blanks, expect_clash, expect_no_clash, names, quote, read_argument, read_clause, seat_of,
+}
 import ./rival { Level }
 import ./session { Session }
 import ./shortest { fewest_to_clash, fewest_to_find, steps_in }
@@ -180,8 +182,8 @@ fn Tally.after(self, move: Move) -> Tally {
 
 fn Tally.hand(self, side: Int) -> List<Card> { @dealt(side).filter(card => not @has_used(card)) }
 
-fn Tally.model(self) -> Model {
-  Model {
+fn Tally.plain_act(self) -> PlainAct {
+  PlainAct {
     ways: ways(@statements),
     mover: if @mover() == 0 { :red } else { :blue },
     mine: @hand(@mover()),
@@ -190,7 +192,7 @@ fn Tally.model(self) -> Model {
 }
 
 // The mover's lead at the act's end, with best play.
-fn Tally.best_lead(self) -> Int { @model().best_lead(8) }
+fn Tally.best_lead(self) -> Int { @plain_act().best_lead(8) }
 
 fn Tally.best_move(self) -> Move {
   var moves = List<Move>()
@@ -202,7 +204,8 @@ fn Tally.best_move(self) -> Move {
   }
 
   lead = @best_lead()
-  moves.first_where(move => not @after(move).model().can_lead_by(1 - lead, 8)) else panic("stuck")
+  moves.first_where(move => not @after(move).plain_act().can_lead_by(1 - lead, 8))
+    else panic("stuck")
 }
 
 // Such as `give Bo "My left neighbor lies."`, with one of these verbs.
@@ -293,7 +296,7 @@ fn Tally.see_move(edit self, edit screen: Screen) -> Move {
   } else {
     expect read_clause(screen.fills_in("Now we know that _:")) == news
     argument = screen.argument(fewest_to_find(news, @statements, @explained))
-    expect not check(argument, @statements, edit @explained)
+    expect_no_clash(argument, @statements, edit @explained)
     expect @explained.sorted_by(fact => fact.seat) == @forced()
   }
 
@@ -319,8 +322,7 @@ fn Tally.see_contradiction(self, edit screen: Screen, refused: Statement, number
   culprits = screen.speeches()
   expect culprits.last() == refused and culprits == smallest_conflict(@statements + [refused])
   screen.shows(["Here's why:"])
-  var nothing = List<Fact>()
-  expect check(screen.argument(fewest_to_clash(culprits)), culprits, edit nothing)
+  expect_clash(screen.argument(fewest_to_clash(culprits)), culprits)
   if @is_useless(refused.card) {
     screen.shows(["No puppet can take this card, so you may pass with \"burn {number}\"."])
   }
@@ -354,7 +356,8 @@ fn Tally.see_why(self, edit screen: Screen, seat: Seat) {
     expect read_clause(screen.fills_in("Here's why _:")) == [fact]
     var found = List<Fact>()
     argument = screen.argument(fewest_to_find([fact], @statements, []))
-    expect not check(argument, @statements, edit found) and found.has(fact)
+    expect_no_clash(argument, @statements, edit found)
+    expect found.has(fact)
     return
   }
 
@@ -486,7 +489,7 @@ fn all_commands() -> List<Text> {
 }
 
 // What a person would type to play as well as the computer does at this level.
-fn Tally.advice(self, level: Level) -> Text {
+fn Tally.typed_at_level(self, level: Level) -> Text {
   if @act_is_over() { return "next" }
   var act = Act.new(Deal.shuffled(@seed))
   for move in @moves { act.play(move) }
@@ -523,7 +526,7 @@ test "a win for either player and a draw are each announced rightly" {
   for seed in 0..10 {
     for skill in [Level.easy, :hard] {
       tally = watch_duel(seed, computer, so_far => {
-        so_far.advice(
+        so_far.typed_at_level(
           if so_far.name_of_side(so_far.mover()) == "Player Two" { :normal } else { skill }
         )
       })

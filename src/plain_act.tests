@@ -4,10 +4,10 @@ import ./cards { Card, Statement }
 import ./puppets { Assignment, nose_of, seat_count }
 
 // An act as its mover sees it. Unlike the referee, it's quick enough to search from the first turn.
-pub data Model { ways: List<Assignment>, mover: Troupe, mine: List<Card>, theirs: List<Card> }
+pub data PlainAct { ways: List<Assignment>, mover: Troupe, mine: List<Card>, theirs: List<Card> }
 
-pub fn Model.of(act: Act) -> Model {
-  Model {
+pub fn PlainAct.of(act: Act) -> PlainAct {
+  PlainAct {
     ways: act.stage.consistent_assignments(),
     mover: act.turn(),
     mine: act.hand(act.turn()),
@@ -15,7 +15,7 @@ pub fn Model.of(act: Act) -> Model {
   }
 }
 
-fn Model.lead(self) -> Int {
+fn PlainAct.lead(self) -> Int {
   var lead = 0
   for seat in 0..seat_count {
     nose = nose_of(@ways[0], seat)
@@ -28,7 +28,7 @@ fn Model.lead(self) -> Int {
 }
 
 // The assignments that are left by each way of using a card.
-fn Model.outcomes(self, card: Card) -> List<List<Assignment>> {
+fn PlainAct.outcomes(self, card: Card) -> List<List<Assignment>> {
   var outcomes = List<List<Assignment>>()
   for speaker in 0..seat_count {
     if not card.fits(speaker) { continue }
@@ -40,18 +40,18 @@ fn Model.outcomes(self, card: Card) -> List<List<Assignment>> {
 }
 
 // Whether the mover can be this far ahead after some more turns, whatever the rival does.
-pub fn Model.can_lead_by(self, goal: Int, turns: Int) -> Bool {
+pub fn PlainAct.can_lead_by(self, goal: Int, turns: Int) -> Bool {
   if turns == 0 or @mine.is_empty() or @ways.size == 1 { return @lead() >= goal }
   @mine.any(card => {
     kept = @mine.filter(other => other != card)
     @outcomes(card).any(ways => {
-      next = Model { ways, mover: @mover.rival(), mine: @theirs, theirs: kept }
+      next = PlainAct { ways, mover: @mover.rival(), mine: @theirs, theirs: kept }
       not next.can_lead_by(1 - goal, turns - 1)
     })
   })
 }
 
-pub fn Model.best_lead(self, turns: Int) -> Int {
+pub fn PlainAct.best_lead(self, turns: Int) -> Int {
   var lead = -seat_count
   while @can_lead_by(lead + 1, turns) { lead += 1 }
   lead
