@@ -34,6 +34,7 @@ pub fn hint(duel: Duel) -> Hint {
 
   var moves = List<Move>(), ending = copy duel
   while not ending.act.is_over() {
+    // Each move so far was best in its turn.
     invariant every at, move in moves { start.after_all(moves[..at]).is_best(move) }
     invariant game_of(ending.act) == start.after_all(moves) and ending.first_act == duel.first_act
     invariant game_of(ending.act).best_lead_of(start.mover) == start.best_lead()

@@ -77,7 +77,6 @@ proof fn with_or_without_the_oldest(
     if chosen.size <= limit and is_among(chosen, statements) { not rules_out(chosen, possible) }
   } by {
     others = chosen.filter(statement => statement != statements[0])
-    prove is_among(others, statements[1..])
 
     // A set that has the oldest statement has one place fewer for the later ones.
     prove if chosen.has(statements[0]) { others.size < chosen.size and not rules_out(others, left) }
