@@ -1,8 +1,12 @@
 # The Puppets Who Lie
 
-A logic duel for the terminal. You hand statement cards to a row of six wooden puppets, trying to
-force yours to be honest and your rival's to be liars. The computer tries all 64 assignments of
-noses, and explains every one that's forced.
+This is a logic duel for the terminal, for people who enjoy puzzles about liars. You hand statement
+cards to a row of six wooden puppets, trying to force yours to be honest and your rival's to be
+liars. The game tries all 64 assignments of noses, and explains every nose that's forced. Your rival
+is the computer, or another person at the same keyboard.
+
+## Building it and playing a duel
+The game is written in Stet. Build it from this folder, and then start it in one of these ways:
 
     stet build -o tmp/puppets
     tmp/puppets                  # against the computer
@@ -10,7 +14,16 @@ noses, and explains every one that's forced.
     tmp/puppets --two-players    # two people at one keyboard
     tmp/puppets --seed 12        # a deal that you can repeat
 
-With `--seed 12`, typing `3 Cy` and then `2 Bo` includes this:
+It prints the rules, the puppets and both hands, and asks for your move. Type a card's number and a
+puppet's name, such as `3 Cy`, and press Enter. This command types two moves for you:
+
+    printf '3 Cy\n2 Bo\n' | tmp/puppets --seed 12
+
+The computer replies to each. Your second move and its reply look like this:
+
+    Red gives Bo "My left neighbor lies."
+    Now we know that Ada lies:
+      - Bo is honest, so "My left neighbor lies" is true. So Ada lies.
 
     Blue gives Dot "At least one of my neighbors lies."
     Now we know that Dot is honest:
@@ -30,7 +43,7 @@ With `--seed 12`, typing `3 Cy` and then `2 Bo` includes this:
       LYING        honest       undecided    honest       undecided    undecided
       +1 Blue      +1 Blue                   +1 Blue
 
-## How to play
+## The rules
 Red and Blue own alternate puppets, and have four cards each, face up. Red leads. On your turn, give
 a card to any puppet, even one that already has some. All that an honest puppet says is true, and
 all that a liar says is false. Left and right are as you see them. The ends of the row don't meet,
@@ -42,7 +55,7 @@ conflict, and you try again. If no puppet can take a card, such as "My own nose 
 burn it to pass.
 
 An act ends when every nose is decided or the cards run out. Then you change sides and replay the
-same deal. The higher total wins.
+same deal. The higher total wins, and equal totals are a draw.
 
 | Type | To |
 |-|-|
@@ -58,7 +71,8 @@ same deal. The higher total wins.
 
 ## Undoing a move
 `oops` undoes the latest move that a person made in this act, and the computer's reply with it. Then
-the duel goes on as if that move had never been made, though any hints still count.
+the duel goes on as if that move had never been made, though any hints still count. With
+`--seed 12`, type `1 Ada` and then `oops`, and the reply begins:
 
     Blue picks up "Both my neighbors are honest."
     Red picks up "At least four of us lie."
@@ -76,12 +90,19 @@ so each number is from the hand whose turn it would be. The computer doesn't rep
 
 A side's lead is its points in this act minus its rival's. A best move gives the greatest lead at
 the act's end, if both sides go on playing best. `hint` gives one, at any level, and a line that you
-can type to see it through. In act 2, it also says who would then win.
+can type to see it through. In act 2, it also says who would then win. With `--seed 12`, type `hint`
+before your first move:
 
     Best for Red: 2 Bo. With best play, Red ends this act 2 ahead.
       try 2 Bo, 1 Dot, 1 Fay, 2 Ada, 3 Fay, burn 3, 4 Cy
 
-When the duel ends, a review lists each move that gave some of that lead away:
+When the duel ends, a review lists each move that gave some of that lead away. This command plays a
+whole duel, in which the empty line begins act 2:
+
+    printf '%s\n' '3 Fay' hint '1 Bo' '2 Bo' '' hint '2 Cy' '4 Cy' 'burn 3' '1 Eli' |
+      tmp/puppets --seed 12
+
+Its review is:
 
     Where the duel turned:
       Act 1, turn 1: you gave away 2.
@@ -94,17 +115,19 @@ When the duel ends, a review lists each move that gave some of that lead away:
     Turns with a hint: you 2.
 
 ## How long an explanation is
-Each has as few of the game's steps as any argument does, where "Suppose" and "That's impossible"
-are one each. After a move, it goes from the noses already known to all the new ones. `why` starts
-from nothing, and may use any card now on the stage. A refusal uses just the statements shown.
+An explanation is measured in steps. Each item that begins with a dash is one, including "Suppose"
+and "That's impossible", and the game gives an argument with as few as any. After a move, it goes
+from the noses already known to all the new ones. `why` starts from nothing, and may use any card
+now on the stage. A refusal uses just the statements shown.
 
 The counting cards are "At least four of us are honest", "At least four of us lie" and "Exactly
 three of us lie". One step can use two or three of them together, once their speakers' noses are
-known or supposed:
+known or supposed. With `--seed 27 --two-players`, type `3 Ada`, `1 Ada`, `4 Cy` and `4 Eli`, and
+the last step is:
 
-    - Ada lies, so Ada's "At least four of us lie" and "Exactly three of us lie"
-      are both false. So at most two of the six lie. As Ada and Eli lie, Cy, Dot
-      and Fay are honest.
+      - Ada lies, so Ada's "At least four of us lie" and "Exactly three of us lie"
+        are both false. So at most two of the six lie. As Ada and Eli lie, Cy, Dot
+        and Fay are honest.
 
 In random play, half of all explanations take four lines or fewer, and nine in ten take twelve or
 fewer. About one in 200 runs over 24 lines, and is still printed whole. The longest of all take 36
@@ -112,87 +135,51 @@ steps after a move, 33 in a refusal and 31 for `why`, on up to about 60 lines. T
 as they set "Exactly three of us lie" against cards such as "My two neighbors' noses match". To see
 one, type `1 Cy`, `1 Cy`, `4 Bo` and `3 Eli` with `--seed 53 --two-players`.
 
-## What's proved
-The proofs cover what the game decides. Getting from the line that you type to the move that's
-played, and from each decision to the words on the screen, is only tested. So is what each card
-means, which puppets it fits, and whether it's a counting card. The game as a whole isn't proved
-never to crash or hang.
+## What's proved, and what's only tested
+What the game decides is proved, and `stet prove` checks that. Getting from the line that you type
+to the move that's played, and from each decision to the words on the screen, is only tested, by
+`stet test --scripts`. The game as a whole isn't proved never to crash or hang.
 
-The referee:
-- A puppet is called honest or lying exactly when every consistent assignment agrees, and no
-  assignment is left untried.
-- An otherwise legal card is refused as a contradiction exactly when it would leave no consistent
-  assignment. Any other refusal names a rule that the move really breaks. A refused move changes
-  nothing.
-- The statements blamed for a refusal are the refused card and some from the stage. They conflict,
-  and no smaller set of the stage's statements and the refused card does.
-- A turn uses up the card that was played, and every other card stays in the hand that held it.
-- A side's points in an act are its puppets that must be honest, plus the rival's that must be
-  lying. No move lowers them.
-- An act is over exactly when every nose is decided or the cards have run out. Until then, whoever
-  is to move has a legal move.
+### The referee and the duel
+- A puppet is called honest or lying exactly when every consistent assignment agrees.
+- A move is refused exactly when it breaks a rule, which the refusal names, and nothing changes.
+- A contradiction is blamed on the refused card and some from the stage. They conflict, and no
+  smaller set of those statements does.
+- A turn uses up just the card that was played, and any move that the computer picks is legal.
+- Nobody is stuck without a move, and there are at most sixteen turns, apart from any undone.
+- Points are counted as the rules say, and no command lowers a player's total.
+- Both acts are played out on the same deal, with the sides swapped, and the higher total wins. If
+  both are played alike, it's a draw.
 
-The duel:
-- The referee's rules hold in both acts, and any move that the computer picks is legal.
-- There are at most sixteen turns, apart from any that are undone.
-- There's no result until both acts have been played out. The second starts from the same deal with
-  the sides swapped. If both are played alike, it's a draw.
-- A player's total is their points in both acts, and never falls. The higher total is the winner,
-  and equal totals have none.
+**Only tested:** Each card's meaning and the puppets that it fits are checked in every seat, against
+its words and the rules on the screen. Dealing is tested too, as are the order of a refusal's
+statements and the choice between equally small conflicts.
 
-Undoing:
-- `oops` goes back to just before the latest move that a person made, whatever was asked or refused
-  since. The stage, hands, turn, record of moves and reasons for the noses are all as they were. It
-  spends the mover's `oops`, and changes nothing else.
-- It's refused in just four cases: the act is over; no person has moved in this act, or since the
-  last `oops` that worked; the mover has spent theirs in this act; or either side would lose a
-  point. A refused `oops` changes nothing.
-- No command, `oops` included, lowers either player's total.
+### The explanations
+- Every forced nose and every contradiction has a [sound](src/soundness.stet) argument, and the one
+  for `why` is sound by itself. Each step follows from the cards that it quotes and the noses found
+  or supposed before it, and each supposition ends in a clash.
+- A step quotes one statement, or two or three counting cards whose speakers' noses it cites.
+- The search after a move or a refusal always ends, unless it runs out of stack or memory.
 
-The explanations:
-- At every turn, the game has a sound argument for all the noses that are forced, and for no others.
-  "[Sound](src/soundness.stet)" means that each step follows from the played cards that it quotes
-  and the noses found or supposed before it, and that each supposition ends in a clash.
-- A step quotes one statement, or else two or three counting cards whose speakers' noses it cites.
-- The argument for `why` is sound by itself, and reaches the nose in question.
-- Each contradiction has a sound argument from the blamed statements to a clash.
-- The search for an argument after a move or a refusal always ends with one, unless it runs out of
-  stack or memory. That `why` always gets to its answer is only tested.
+**Only tested:** Tests check that `why` gets to its answer, which cards are counting cards, and that
+each argument is as short as a plain search's. Every possible step is read back from its English,
+and so are the suppositions in generated games.
 
-The coach ([src/best_play.stet](src/best_play.stet) says what "best play" means):
+### Undoing and the coach
+- `oops` brings back the stage, hands, turn, moves and reasons from just before a person's latest
+  move, and spends the mover's `oops`. It's refused only as described above, which changes nothing.
 - `try` changes nothing, and `hint` changes only the count of turns with a hint.
-- Each of a hint's moves is legal in its turn, and no other move guarantees more. They end the act,
-  with just the lead that best play gives.
-- The review finds every move of both acts that gave something away, in order, and no others. Each
-  has its true amount and a best move.
-- The winner's margin is what the loser gave away minus what the winner did. In a draw the sums are
-  equal.
+- A hint's moves are legal and [best](src/best_play.stet), and end the act with best play's lead.
+- The review finds just the moves that gave something away, each with its true amount and a best
+  move. The winner's margin is what the loser gave away minus what the winner did.
 
-## What's only tested
-- That each card means what its words say, fits just the puppets with the neighbors it names, and is
-  true from an honest puppet and false from a liar. A test checks every card in every seat against
-  all 64 assignments.
-- The English of the explanations. Each step that any card or group of counting cards can give, in
-  any seats and whatever is known, is read back from its sentences, and has to say the same.
-  Suppositions are read back in generated games.
-- That each explanation is as short as any. In generated acts and duels, the steps after each move,
-  for each `why` and in each refusal are counted against a plain search's.
-- The order of a refusal's statements, and the choice between equally small conflicts. In generated
-  duels, they're compared with a search of every set.
-- That the rules on the screen say which puppets can't take which cards, for every card and seat.
-- That the move you type is the one that's played, and the screen shows what the referee decided. In
-  generated duels, a spectator with its own tally checks the noses, statements, hands, names,
-  points, refusals, explanations and result, and that the computer takes its own turns and no
-  others.
-- That a rehearsal tells what its moves would really do. It plays them in a copy of the game, and in
-  generated duels its words are compared with what the real moves print, and the side that a
-  refusal names with whose turn it would be.
-- The coach's choice between equally good moves, the words of hints and reviews, and the count of
-  turns with a hint. The spectator works them all out with a plain search.
-- That all that's printed after an `oops` is as if the move had never been made. Generated duels
-  with undone moves are compared with the same duels without them. The spectator checks the cards
-  that are picked up, the reason for each refusal, and the count of hints.
-- That no line is wider than 79 columns, in generated duels and with a seed of every length.
-- Dealing, reading commands, the options and the exit codes.
-- How well the computer plays. At each level, its choice on every turn of twenty deals is compared
-  with a plain search's. That `perfect` doesn't lose is also tried in whole duels.
+**Only tested:** Generated duels check that a rehearsal tells what its moves really do, and that all
+that's printed after an `oops` is as if the move had never been made. They also check the coach's
+choice between equally good moves, and the count of hints.
+
+### The screen and the computer's skill
+Nothing here is proved. In generated duels, a spectator with its own tally checks what's printed,
+that the typed move is the one played, and that the computer takes just its own turns. Other tests
+cover the commands, options, exit codes and the width of 79 columns. The computer's choices at each
+level are compared with a plain search's on twenty deals, and `perfect` is tried in whole duels.
