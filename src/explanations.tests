@@ -4,8 +4,7 @@ import ./cards { Card }
 import ./conflicts
 import ./helpers { ada, bo, cy, eli, fay, honest, lying, says, stage_with }
 import ./narration
-import ./puppets { Seat }
-import ./puppets { seat_count }
+import ./puppets { Seat, seat_count }
 import ./reader { expect_clash, expect_no_clash, read_argument }
 import ./shortest { fewest_to_clash, fewest_to_find, steps_in }
 

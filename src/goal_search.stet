@@ -12,7 +12,7 @@ pub type GoalSearch {
   pub readonly clashes: ClashSearch,
   pub readonly wanted: List<Fact>,
   forced: List<Fact>,                    // These are all the noses that it could find on the way.
-  steps_left: Map<Worlds, Int> = Map(),  // It remembers how far each thing known is from the goal.
+  steps_left: Map<Worlds, Int> = Map(),  // These are the answers of `steps_to_goal` so far.
 }
   claim every fact in @wanted { @forced.has(fact) }
   claim all_follow(@forced, @clashes.statements)
@@ -30,8 +30,7 @@ pub spec fn all_follow(facts: [Fact], statements: [Statement]) -> Bool {
 // The limit is only here to show that adding steps can't overflow.
 spec fn most_steps_to_goal(known: Worlds) -> Int { 3 * known.count() }
 
-// How an argument to the goal begins, the steps in that first deduction, and the steps in all of
-// it.
+// How an argument to the goal begins, with the steps in its first deduction and in all of it.
 type Route { first: Tactic, first_steps: Int, steps: Int }
 
 spec fn Route.is_good(self, clashes: ClashSearch, known: Worlds) -> Bool {
